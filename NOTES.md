@@ -1,0 +1,14 @@
+# Notes
+
+## Open questions about the spec
+- **Does a later throw spoil a preview?** The spec says that rivals overlay your color, and also that a preview is exact if nobody changes a walk. A throw changes no walk, so here one color never stops another: a friend carries them all, and every previewed mark lands by its previewed chain. Overlaying happens on the shirt, where a later throw can cover a mark and take its bonus for being on top. So a preview's marks are exact, and its score holds only until the next throw.
+- **How does he steer clear of the players?** If he dodged, his walk would change and no preview would hold. So his walk is fixed, and the players can't approach anyone at his place or one street from it. The players have no walks of their own: each runs over to one friend a turn, and carries no color away.
+
+## Rules that must always hold
+1. Color passes only between people in the same place at the same time, and never backward in time.
+2. Each mark on the shirt traces to one player's throw.
+3. A preview is exact if nobody changes a walk.
+4. What has happened stays as it happened. No move changes where someone has been, or takes a mark off the shirt.
+5. No player gets near the man in the white shirt, or changes his walk.
+6. Nobody walks more than one street in a turn, even after sweets or an invitation.
+7. The rivals play by my rules and with my supplies, and a move that's refused costs me nothing.
