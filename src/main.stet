@@ -1,7 +1,21 @@
 // The Last White Shirt: a Holi contest, played in whole lines of text.
+import cli
 import ./board
+import ./setup
+
+// A Holi contest. Plan a chain of embraces that carries your color to the last white shirt in town.
+data Options {
+  morning: Int?,  // play morning number N, which always has the same walks
+}
+
+Options is cli.Cli { morning as "--morning N" }
 
 fn main() -> u8 {
-  for line in board.town_map() { Console.print(line) }
+  options = cli.read<Options>("white-shirt") catch e { return cli.report(e) }
+  timetable = setup.morning(options.morning else (1 + Random.below(9999)))
+  for line in board.town_map(timetable.scenes[0]) + board.walks(timetable, 0) {
+    Console.print(line)
+  }
+
   0
 }

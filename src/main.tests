@@ -1,15 +1,15 @@
 // These tests run the real main on a simulated machine.
 import server/scenarios { run_command }
 
-test "the map shows each place and street" with scenarios {
-  scenarios.run(main, autostart: false, () => {
-    expect run_command("").stdout == """
-        Gate -------- Well -------- Mill -------- Park -------- Fort
-        |             |             |             |             |
-        Farm -------- Neem -------- Chai -------- Hall -------- Pond
-        |             |             |             |             |
-        Kiln -------- Bank -------- Mela -------- Dome -------- Ghat
+fn with_tool(scene: fn()) { scenarios.run(main, autostart: false, scene) }
 
-      """
+test "a morning's number repeats it" with scenarios {
+  with_tool(() => {
+    expect run_command("--morning 7") == run_command("--morning 7")
+    expect run_command("--morning 7") != run_command("--morning 8")
   })
+}
+
+test "a wrong option is refused" with scenarios {
+  with_tool(() => { expect run_command("--morning soon").exit_code == 2 })
 }

@@ -3,4 +3,4 @@
 set -eu
 
 "$PROGRAM" > out
-grep -q 'Gate -* Well' out
+grep -q 'Gate:U -* Well' out
