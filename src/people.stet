@@ -16,4 +16,11 @@ pub table Friend | title: Str {
   hari           | "Hari"
 }
 
+// The players take their turns in this order.
+pub table Player | title: Str | color: Str {
+  you            | "You"      | "pink"
+  meera          | "Meera"    | "green"
+  kabir          | "Kabir"    | "blue"
+}
+
 expect Friend.all.size == friend_count
