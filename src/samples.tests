@@ -1,4 +1,5 @@
 // A hand-made morning for the tests.
+import ./game { Game, Move }
 import ./people { friend_count }
 import ./timetable { Scene, Scenes, Timetable, noon }
 import ./town { Place }
@@ -25,4 +26,16 @@ pub fn relay() -> Timetable {
   }
 
   Timetable(scenes)
+}
+
+// Starts a game on the relay, and makes the moves for each player in turn.
+pub fn relay_after(moves: [Move]) -> Game {
+  var game = Game(relay())
+  for move in moves { game.play(move) }
+  game
+}
+
+// Has everyone wait until that time.
+pub fn wait_until(edit game: Game, time: Int) {
+  while game.now < time { game.play(:wait) }
 }

@@ -1,0 +1,147 @@
+// The contest's rules: whose turn it is, which moves they may make, and what's on the shirt.
+import ./people { Friend, Player }
+import ./powder { Mark, Throw, Trail, is_true_mark }
+import ./timetable { Scene, Time, Timetable, noon }
+import ./town { distance }
+
+pub table Supply | allowance: Int {
+  powder         | 3
+}
+
+pub type Move = throw(Friend) | wait
+
+pub fn Move.supply(self) -> Supply? {
+  match self {
+    :throw(_) => :powder
+    :wait => none
+  }
+}
+
+// Returns the friend whom the player has to run over to.
+pub fn Move.friend(self) -> Friend? {
+  match self {
+    :throw(friend) => friend
+    :wait => none
+  }
+}
+
+pub data Played { player: Player, time: Time, move: Move }
+
+pub type Refusal = game_over | used_up(Supply) | in_sight(Friend) | busy(Friend)
+
+// The uncle keeps watch over his own place, and those that are one street away.
+pub fn is_in_sight(scene: Scene, friend: Friend) -> Bool {
+  distance(scene.place_of(friend), scene.uncle) <= 1
+}
+
+// The color isn't stored. It's traced from the history's throws through the timetable.
+pub type Game {
+  pub readonly timetable: Timetable,
+  pub readonly now: Time,
+  pub readonly turn: Player,
+  pub readonly history: List<Played>,
+}
+  claim every played in @history { played.time <= @now }
+  // No player has been within one street of the uncle.
+  claim every played in @history {
+    scene = @timetable.scenes[played.time]
+    if played.move.friend() is some(friend) {
+      distance(scene.friends[Int(friend)], scene.uncle) > 1
+    }
+  }
+  // A friend and a time belong to one move at most, so a chain's first link names a single throw.
+  claim every i in 0..@history.size {
+    every j in 0..i {
+      if @history[i].time == @history[j].time and @history[i].move.friend() is some(friend) {
+        @history[j].move.friend() != friend
+      }
+    }
+  }
+  // Nobody has spent more than everyone was given.
+  claim every player: Player {
+    every supply: Supply { spent(@history, player, supply) <= supply.allowance }
+  }
+
+fn spent(history: [Played], player: Player, supply: Supply) -> Int {
+  history.count(played => played.player == player and played.move.supply() == supply)
+}
+
+pub fn Game.new(timetable: Timetable) -> Game {
+  Game { timetable, now: 0, turn: :you, history: [] }
+}
+
+pub fn Game.is_over(self) -> Bool { @now == noon }
+
+pub fn Game.scene(self) -> Scene { @timetable.scenes[@now] }
+
+pub fn Game.left(self, player: Player, supply: Supply) -> Int {
+  supply.allowance - spent(@history, player, supply)
+}
+
+fn Game.is_busy(self, friend: Friend) -> Bool {
+  @history.any(played => played.time == @now and played.move.friend() == friend)
+}
+
+// Says why the player whose turn it is may not make the move, or returns none if they may.
+pub fn Game.refusal(self, move: Move) -> Refusal? {
+  if @is_over() { return :game_over }
+  if move.supply() is some(supply) and @left(@turn, supply) == 0 { return :used_up(supply) }
+
+  friend = try move.friend()
+  if is_in_sight(@scene(), friend) { return :in_sight(friend) }
+  if @is_busy(friend) { return :busy(friend) }
+  none
+}
+
+// Makes a move for the player whose turn it is. After the last player's, the clock moves on.
+pub fn Game.play(edit self, move: Move) {
+  claim fails == ((old self).refusal(move) is not none)
+  claim if fails { identical(self, old self) }
+  claim if succeeds {
+    @history == old @history + [Played { player: old @turn, time: old @now, move }]
+  }
+
+  claim @now >= old @now
+
+  if @refusal(move) is some(reason) { fail reason }
+
+  @history.push(Played { player: @turn, time: @now, move })
+  match @turn {
+    :you => @turn = :meera
+    :meera => @turn = :kabir
+    :kabir => {
+      @turn = :you
+      @now += 1
+    }
+  }
+}
+
+// Lists the throws that were made by that time, oldest first.
+pub fn Game.throws_until(self, time: Time) -> List<Throw> {
+  @history.filter_map(played => {
+    :throw(friend) = played.move else return none
+    if played.time <= time {
+      Throw { player: played.player, friend, time: played.time }
+    } else {
+      none
+    }
+  })
+}
+
+// Follows a throw up to that time. The scenes after it aren't even passed in.
+pub fn Game.trail_until(self, throw: Throw, time: Time) -> Trail {
+  powder.trace(@timetable.scenes[..time + 1], throw)
+}
+
+// Lists the marks that are on the shirt at that time. A time after `now` gives a forecast.
+pub fn Game.marks_until(self, time: Time) -> List<Mark> {
+  // Each mark comes from a throw that its player really made, along meetings that really happen.
+  claim every mark in result {
+    throw = mark.throw
+    @history.has(Played { player: throw.player, time: throw.time, move: :throw(throw.friend) })
+      and mark.time <= time
+      and is_true_mark(@timetable.scenes, mark)
+  }
+
+  @throws_until(time).flat_map(throw => @trail_until(throw, time).marks)
+}

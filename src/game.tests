@@ -1,0 +1,48 @@
+import ./samples { relay_after, wait_until }
+
+test "the clock moves on when all three have had a turn" {
+  expect relay_after([:wait]).turn == :meera
+  expect relay_after([:wait, :wait]).turn == :kabir and relay_after([:wait, :wait]).now == 0
+  expect relay_after([:wait, :wait, :wait]).turn == :you
+  expect relay_after([:wait, :wait, :wait]).now == 1
+}
+
+test "a mark is forecast at once, and lands when its time comes" {
+  game = relay_after([:throw(:asha)])
+  expect game.marks_until(6).is_empty()
+  expect game.marks_until(7).map(mark => (mark.throw.player, mark.chain.size)) == [(:you, 3)]
+}
+
+test "nobody can be approached at the uncle's place or one street from it" {
+  var game = relay_after([])
+  wait_until(edit game, 1)
+  expect game.play(:throw(:esha)) fails :in_sight(:esha)
+  expect game.refusal(:throw(:dev)) is none  // He's two streets away.
+  wait_until(edit game, 2)
+  expect game.play(:throw(:dev)) fails :in_sight(:dev)
+}
+
+test "a friend has time for one player in each turn" {
+  var game = relay_after([:throw(:asha)])
+  expect game.play(:throw(:asha)) fails :busy(:asha)
+  wait_until(edit game, 1)
+  game.play(:throw(:asha))
+}
+
+test "each player has three throws of their own" {
+  var game = relay_after([])
+  for time in 1..=3 {
+    game.play(:throw(:asha))
+    wait_until(edit game, time)
+  }
+
+  expect game.play(:throw(:asha)) fails :used_up(:powder)
+  game.play(:wait)
+  game.play(:throw(:asha))
+}
+
+test "the game ends at noon" {
+  var game = relay_after([])
+  wait_until(edit game, noon)
+  expect game.play(:wait) fails :game_over
+}
