@@ -1,18 +1,22 @@
 // The contest's rules: whose turn it is, which moves they may make, and what's on the shirt.
 import ./people { Friend, Player }
 import ./powder { Mark, Throw, Trail, is_true_mark }
-import ./timetable { Scene, Time, Timetable, noon }
-import ./town { distance }
+import ./timetable { Scene, Time, Timetable, noon, only_reroutes }
+import ./town { Place, distance }
 
 pub table Supply | allowance: Int {
   powder         | 3
+  sweets         | 2
+  invitations    | 2
 }
 
-pub type Move = throw(Friend) | wait
+pub type Move = throw(Friend) | sweets(Friend) | invite(Friend, Place) | wait
 
 pub fn Move.supply(self) -> Supply? {
   match self {
     :throw(_) => :powder
+    :sweets(_) => :sweets
+    :invite(_, _) => :invitations
     :wait => none
   }
 }
@@ -20,14 +24,20 @@ pub fn Move.supply(self) -> Supply? {
 // Returns the friend whom the player has to run over to.
 pub fn Move.friend(self) -> Friend? {
   match self {
-    :throw(friend) => friend
+    :throw(friend) | :sweets(friend) | :invite(friend, _) => friend
     :wait => none
   }
 }
 
 pub data Played { player: Player, time: Time, move: Move }
 
-pub type Refusal = game_over | used_up(Supply) | in_sight(Friend) | busy(Friend)
+pub type Refusal =
+  | game_over
+  | used_up(Supply)
+  | in_sight(Friend)
+  | busy(Friend)
+  | not_next_door(Friend)
+  | going_anyway(Friend, Place)
 
 // The uncle keeps watch over his own place, and those that are one street away.
 pub fn is_in_sight(scene: Scene, friend: Friend) -> Bool {
@@ -90,6 +100,11 @@ pub fn Game.refusal(self, move: Move) -> Refusal? {
   friend = try move.friend()
   if is_in_sight(@scene(), friend) { return :in_sight(friend) }
   if @is_busy(friend) { return :busy(friend) }
+  if move is :invite(_, place) {
+    if distance(@scene().place_of(friend), place) != 1 { return :not_next_door(friend) }
+    if @timetable.scenes[@now + 1].place_of(friend) == place { return :going_anyway(friend, place) }
+  }
+
   none
 }
 
@@ -102,8 +117,19 @@ pub fn Game.play(edit self, move: Move) {
   }
 
   claim @now >= old @now
+  claim match move {
+    :throw(_) | :wait => @timetable.scenes == old @timetable.scenes
+    :sweets(friend) | :invite(friend, _) =>
+      only_reroutes(old @timetable.scenes, @timetable.scenes, friend, old @now)
+  }
 
   if @refusal(move) is some(reason) { fail reason }
+
+  match move {
+    :sweets(friend) => @timetable.delay(friend, @now)
+    :invite(friend, place) => @timetable.divert(friend, @now, place)
+    :throw(_) | :wait => {}
+  }
 
   @history.push(Played { player: @turn, time: @now, move })
   match @turn {

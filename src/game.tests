@@ -46,3 +46,37 @@ test "the game ends at noon" {
   wait_until(edit game, noon)
   expect game.play(:wait) fails :game_over
 }
+
+test "sweets can break a chain" {
+  expect relay_after([:throw(:asha), :wait, :wait, :sweets(:bilal)]).marks_until(noon).is_empty()
+}
+
+test "an invitation can make a chain" {
+  var game = relay_after([:wait, :wait, :wait, :throw(:asha)])
+  wait_until(edit game, 4)
+  game.play(:throw(:hari))
+  wait_until(edit game, 5)
+  expect game.trail_until(game.throws_until(5)[1], noon).chains.size == 4
+  game.play(:invite(:dev, :kiln))
+  expect game.trail_until(game.throws_until(5)[1], noon).chains.size == 5
+}
+
+test "an invitation has to lead down one street, and a different one" {
+  game = relay_after([])
+  expect game.refusal(:invite(:asha, :pond)) == :not_next_door(:asha)
+  expect game.refusal(:invite(:asha, :dome)) == :not_next_door(:asha)
+  expect game.refusal(:invite(:asha, :fort)) == :going_anyway(:asha, :fort)
+  expect game.refusal(:invite(:asha, :hall)) is none
+}
+
+test "each player has two sweets and two invitations" {
+  var game = relay_after([])
+  moves: List<Move> = [:sweets(:asha), :sweets(:asha), :invite(:asha, :ghat), :invite(:hari, :farm)]
+  for time, move in moves {
+    game.play(move)
+    wait_until(edit game, time + 1)
+  }
+
+  expect game.refusal(:sweets(:asha)) == :used_up(:sweets)
+  expect game.refusal(:invite(:dev, :mela)) == :used_up(:invitations)
+}

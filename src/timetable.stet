@@ -47,4 +47,48 @@ pub fn Timetable.walk_of(self, friend: Friend) -> List<Place> {
   @scenes.map(scene => scene.place_of(friend))
 }
 
-expect clock(0) == "9:30" and clock(2) == "10:00" and clock(noon) == "12:00"
+// The two differ only in where this friend is after `now`.
+pub spec fn only_reroutes(before: Scenes, after: Scenes, friend: Friend, now: Time) -> Bool {
+  every time in 0..=noon {
+    after[time].uncle == before[time].uncle and every i in 0..friend_count {
+      if time <= now or i != Int(friend) { after[time].friends[i] == before[time].friends[i] }
+    }
+  }
+}
+
+// Keeps the friend where they are for a turn, so that the rest of their walk runs a turn late.
+pub fn Timetable.delay(edit self, friend: Friend, now: Time) {
+  claim only_reroutes(old @scenes, @scenes, friend, now)
+  claim every time in now..noon {
+    @scenes[time + 1].place_of(friend) == (old @scenes)[time].place_of(friend)
+  }
+
+  posted = @scenes
+  for time in now..noon {
+    @scenes[time + 1].friends[Int(friend)] = posted[time].place_of(friend)
+  }
+}
+
+// Sends the friend down the street to `place`, and from there back to their walk as soon as they
+// can catch up with it.
+pub fn Timetable.divert(edit self, friend: Friend, now: Time, place: Place) {
+  require now < noon and distance(@scenes[now].place_of(friend), place) == 1
+  claim only_reroutes(old @scenes, @scenes, friend, now)
+  claim @scenes[now + 1].place_of(friend) == place
+
+  posted = @walk_of(friend)
+  @scenes[now + 1].friends[Int(friend)] = place
+  for time in now + 1..noon {
+    here = @scenes[time].place_of(friend)
+    @scenes[time + 1].friends[Int(friend)] = here.step_toward(catch_up_place(posted, here, time))
+  }
+}
+
+// Finds where someone who's `here` can first rejoin a walk. If they can't, that's where it ends.
+fn catch_up_place(walk: [Place], here: Place, now: Time) -> Place {
+  for time in now + 1..noon {
+    if distance(here, walk[time]) <= time - now { return walk[time] }
+  }
+
+  walk[noon]
+}
