@@ -4,16 +4,17 @@ pub const uncle = "Uncle Om"  // He's the one in the white shirt.
 
 pub const friend_count = 8
 
-// Each name has its own first letter, which stands for that friend on the map.
-pub table Friend | title: Str {
-  asha           | "Asha"
-  bilal          | "Bilal"
-  chitra         | "Chitra"
-  dev            | "Dev"
-  esha           | "Esha"
-  farid          | "Farid"
-  gita           | "Gita"
-  hari           | "Hari"
+// Each name has its own first letter, which stands for that friend on the map. Each friend
+// always embraces the uncle in the same way, and so has their own patch of his shirt.
+pub table Friend | title: Str | patch: Str {
+  asha           | "Asha"     | "collar"
+  bilal          | "Bilal"    | "left shoulder"
+  chitra         | "Chitra"   | "right shoulder"
+  dev            | "Dev"      | "left sleeve"
+  esha           | "Esha"     | "right sleeve"
+  farid          | "Farid"    | "chest"
+  gita           | "Gita"     | "belly"
+  hari           | "Hari"     | "hem"
 }
 
 // The players take their turns in this order.
