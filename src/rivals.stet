@@ -1,0 +1,53 @@
+// How the computer plays. It traces each move that it could make through the posted walks, and
+// knows nothing that you don't.
+import ./game { Game, Move, Supply }
+import ./people { Friend, Player }
+import ./shirt { Shirt }
+import ./timetable { noon }
+
+// How much a player cares about each one's points. Meera minds her own chains, and Kabir likes
+// nothing better than to spoil yours. Your own row is for hints.
+table Taste | you: Int | meera: Int | kabir: Int {
+  of_you    | 4        | -2         | -2
+  of_meera  | -1       | 4          | -1
+  of_kabir  | -3       | 0          | 4
+}
+
+fn outlook(game: Game, player: Player) -> Int {
+  taste = Taste.all[Int(player)]
+  shirt = Shirt.at(game, noon)
+  taste.you * shirt.score(:you)
+    + taste.meera * shirt.score(:meera)
+    + taste.kabir * shirt.score(:kabir)
+}
+
+// What a move has to gain to be worth its supply. That falls to nothing as the turns run out.
+fn price(game: Game, supply: Supply) -> Int {
+  spare_turns = max(noon - game.now - game.left(game.turn, supply) - 1, 0)
+  spare_turns * if supply is :powder { 6 } else { 4 }
+}
+
+pub fn legal_moves(game: Game) -> List<Move> {
+  var moves: List<Move> = [:wait]
+  for friend in Friend.all {
+    moves.push(:throw(friend))
+    moves.push(:sweets(friend))
+    for place in game.scene().place_of(friend).neighbors() { moves.push(:invite(friend, place)) }
+  }
+
+  moves.filter(move => game.refusal(move) is none)
+}
+
+// Picks a move for the player whose turn it is. Waiting is listed first, so it wins a tie.
+pub fn choose(game: Game) -> Move {
+  require not game.is_over()
+  claim game.refusal(result) is none
+
+  legal_moves(game).max_by(move => worth(game, move)) else panic("a player can always wait")
+}
+
+fn worth(game: Game, move: Move) -> Int {
+  var after = copy game
+  after.play(move) catch _ { panic("only legal moves are weighed") }
+  outlook(after, game.turn) - if move.supply() is some(supply) { price(game, supply) } else { 0 }
+}

@@ -1,0 +1,37 @@
+import ./samples { relay_after, wait_until }
+import ./setup
+
+test "a rival finds the longest chain" {
+  var game = relay_after([])
+  wait_until(edit game, 1)
+  game.play(:wait)
+  expect choose(game) == :throw(:asha)
+}
+
+test "a rival covers your color" {
+  var game = relay_after([:throw(:asha)])
+  wait_until(edit game, 3)
+  game.play(:wait)
+  game.play(choose(game))
+  expect Shirt.at(game, noon).layers(:chitra).map(mark => mark.throw.player) == [:you, :meera]
+}
+
+test "Kabir changes a walk to spoil your chain" {
+  var game = relay_after([:throw(:asha), :wait, :wait, :throw(:asha), :wait])
+  move = choose(game)
+  game.play(move)
+  expect move is :sweets(_) | :invite(_, _) and Shirt.at(game, noon).score(:you) == 0
+}
+
+test "a rival spends nothing on a move that gains nothing" {
+  var game = relay_after([])
+  wait_until(edit game, 9)
+  game.play(:wait)
+  expect choose(game) == :wait
+}
+
+test "the computer can play every seat to the end" {
+  var game = Game(setup.morning(each(1..=5)))
+  while not game.is_over() { game.play(choose(game)) }
+  expect game.history.size == 30 and not game.marks_until(noon).is_empty()
+}
