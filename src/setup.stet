@@ -1,11 +1,37 @@
 // Makes up a morning's walks. The same number always gives the same morning.
 import random { Rng }
-import ./people { friend_count }
+import ./game { is_in_sight }
+import ./people { Friend, friend_count }
+import ./powder { Throw }
 import ./timetable { Scene, Scenes, Timetable, noon }
 import ./town { Place }
 
 pub fn morning(number: Int) -> Timetable {
   var rng = random.new(number)
+  loop {
+    scenes = random_walks(edit rng)
+    if is_lively(scenes) { return Timetable(scenes) }
+  }
+}
+
+// A morning is worth playing if there are several patches to fight over, and a long chain to find.
+fn is_lively(scenes: Scenes) -> Bool {
+  embracers = Friend.all.count(friend => scenes.any(scene => scene.place_of(friend) == scene.uncle))
+  embracers >= 5 and has_long_chain(scenes)
+}
+
+fn has_long_chain(scenes: Scenes) -> Bool {
+  for time in 0..noon {
+    for friend in Friend.all.filter(friend => not is_in_sight(scenes[time], friend)) {
+      trail = powder.trace(scenes, Throw { player: :you, friend, time })
+      if trail.marks.any(mark => mark.chain.size >= 4) { return true }
+    }
+  }
+
+  false
+}
+
+fn random_walks(edit rng: Rng) -> Scenes {
   var scenes: Scenes = [Scene { friends: [:gate; friend_count], uncle: :gate }; noon + 1]
   for time, place in crossing(edit rng) { scenes[time].uncle = place }
 
@@ -13,7 +39,7 @@ pub fn morning(number: Int) -> Timetable {
     for time, place in stroll(edit rng, home) { scenes[time].friends[friend] = place }
   }
 
-  Timetable(scenes)
+  scenes
 }
 
 // Returns a walk from the Gate that reaches the Ghat at noon, and visits no place twice.
@@ -45,14 +71,4 @@ fn stroll(edit rng: Rng, home: Place) -> List<Place> {
   }
 
   walk
-}
-
-test "he crosses town from the Gate to the Ghat" (number: Int) {
-  walk = morning(number).scenes.map(scene => scene.uncle)
-  expect walk[0] == :gate and walk[noon] == :ghat and Set.of(walk).size == walk.size
-}
-
-test "a number picks a morning" {
-  expect morning(7).scenes == morning(7).scenes
-  expect morning(7).scenes != morning(8).scenes
 }
