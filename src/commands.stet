@@ -1,0 +1,76 @@
+// Reads a line that the player typed.
+import ./game { Move }
+import ./people { Friend }
+import ./town { Place }
+
+pub type Command = play(Move) | look | help | quit
+
+pub table Mistake | message: Str {
+  unknown_command | "That isn't a command. Type help to list them."
+  unknown_friend  | "The friends are Asha, Bilal, Chitra, Dev, Esha, Farid, Gita and Hari."
+  unknown_place   | "Name one place on the map, as in: invite asha well"
+  names_uncle     | "Uncle Om lets no player near him. Your color has to go through his friends."
+  throw_usage     | "Name one friend, as in: throw asha"
+  sweets_usage    | "Name one friend, as in: sweets asha"
+  invite_usage    | "Name a friend and a place, as in: invite asha well"
+  extra_words     | "That command takes no other words."
+}
+
+type Verb = throw | sweets | invite | wait | look | help | quit
+
+// These can be left in or out, as in "invite Asha to the Well".
+const filler: List<Text> = ["on", "at", "to", "the"]
+
+pub fn parse(line: Str) -> Command {
+  text = line.lower_ascii().replace("uncle om", "uncle")
+  words = text.words().filter(word => not filler.any(other => other == word))
+  [first, ..] = words else return :look
+  rest = words[1..]
+
+  // Where two verbs begin alike, the earlier one in `Verb` wins.
+  verb =
+    Verb.all.first_where(verb => verb.name.starts_with(first)) else fail Mistake.unknown_command
+  match verb {
+    :throw => {
+      [name] = rest else fail Mistake.throw_usage
+      :play(:throw(parse_friend(name)))
+    }
+    :sweets => {
+      [name] = rest else fail Mistake.sweets_usage
+      :play(:sweets(parse_friend(name)))
+    }
+    :invite => {
+      [name, place] = rest else fail Mistake.invite_usage
+      :play(:invite(parse_friend(name), parse_place(place)))
+    }
+    :wait => alone(:play(:wait), rest)
+    :look => alone(:look, rest)
+    :help => alone(:help, rest)
+    :quit => alone(:quit, rest)
+  }
+}
+
+fn alone(take command: Command, rest: [Str]) -> Command {
+  if not rest.is_empty() { fail Mistake.extra_words }
+  command
+}
+
+fn parse_friend(word: Str) -> Friend {
+  if "uncle".starts_with(word) or word == "om" { fail Mistake.names_uncle }
+  Friend.all.first_where(friend => friend.name.starts_with(word)) else fail Mistake.unknown_friend
+}
+
+fn parse_place(word: Str) -> Place {
+  [place] = Place.all.filter(place => place.name.starts_with(word)) else fail Mistake.unknown_place
+  place
+}
+
+// Writes a move as the player would type it.
+pub fn spelling(move: Move) -> Text {
+  match move {
+    :throw(friend) => "throw {friend.name}"
+    :sweets(friend) => "sweets {friend.name}"
+    :invite(friend, place) => "invite {friend.name} {place.name}"
+    :wait => "wait"
+  }
+}
