@@ -1,12 +1,25 @@
-// Draws the town and its walks as lines of text.
-import ./people { Friend, uncle }
+// Draws the state of play as lines of text.
+import ./game { Game, Supply, is_in_sight }
+import ./people { Friend, Player, uncle }
+import ./powder { carrier, is_wet, wet_turns }
+import ./prose { labeled, listing }
+import ./shirt { Shirt }
 import ./timetable { Scene, Time, Timetable, clock, noon }
 import ./town { Place }
 
 const cell_width = 16  // This leaves room for a place with everyone in it.
 
+pub fn overview(game: Game) -> List<Text> {
+  heading = "== {clock(game.now)}, turn {game.now + 1} of {noon} ".pad_end(78, '=')
+  var lines: List<Text> = [heading]
+  lines += town_map(game.scene()) + [""]
+  lines += walks(game.timetable, game.now) + [""]
+  lines += standings(game) + wet_friends(game) + watched_friends(game.scene())
+  lines
+}
+
 // Draws the streets, with the first letter of each person beside their place.
-pub fn town_map(scene: Scene) -> List<Text> {
+fn town_map(scene: Scene) -> List<Text> {
   var lines = List<Text>()
   for row in Place.all.chunks_by(place => place.row) {
     if not lines.is_empty() { lines.push(map_line(row.map(_ => "|"), ' ')) }
@@ -33,7 +46,7 @@ fn map_line(cells: [Text], fill: u8) -> Text {
 }
 
 // Draws a row for each person's walk, from `now` until noon.
-pub fn walks(timetable: Timetable, now: Time) -> List<Text> {
+fn walks(timetable: Timetable, now: Time) -> List<Text> {
   ahead = timetable.scenes[now..]
   var times = List<Text>()
   for time in now..=noon { times.push(clock(time)) }
@@ -56,4 +69,39 @@ fn stop(scene: Scene, place: Place) -> Text {
   friends = scene.friends_at(place).size
   sign = if place == scene.uncle and friends > 0 { "!" } else if friends > 1 { "*" } else { "" }
   "{place.title}{sign}"
+}
+
+fn standings(game: Game) -> List<Text> {
+  shirt = Shirt.at(game, game.now)
+  forecast = Shirt.at(game, noon)
+  Player.all.map(player => {
+    name = "{player.title} ({player.color})".pad_end(15)
+    supplies = Supply.all.map(supply => "{supply.name} {game.left(player, supply)}").join("  ")
+    "  {name}{supplies}    score {shirt.score(player)}, heading for {forecast.score(player)}"
+  })
+}
+
+// Lists who can still pass each color on, and the last time that they can.
+fn wet_friends(game: Game) -> List<Text> {
+  Player.all.flat_map(player => {
+    links = game.throws_until(game.now)
+      .filter(throw => throw.player == player)
+      .flat_map(throw => game.trail_until(throw, game.now).chains.map(chain => carrier(chain)))
+      .filter(link => is_wet(link, game.now + 1))
+    wet = Friend.all.filter_map(friend => {
+      latest = try links.filter(link => link.friend == friend).max_by(link => link.time)
+      "{friend.title} until {clock(min(latest.time + wet_turns, noon))}"
+    })
+
+    if wet.is_empty() { [] } else { labeled("  Wet with {player.color}: ", wet.join(", ")) }
+  })
+}
+
+fn watched_friends(scene: Scene) -> List<Text> {
+  watched = Friend.all.filter(friend => is_in_sight(scene, friend)).map(friend => "{friend.title}")
+  if watched.is_empty() {
+    []
+  } else {
+    labeled("  Too near {uncle} to approach: ", listing(watched))
+  }
 }

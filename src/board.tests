@@ -29,3 +29,19 @@ test "the walks start at the present, and point out the meetings" {
     "  Uncle Om Mela  Dome! Hall  Pond  Ghat",
   ]
 }
+
+test "the overview ends with the scores, and who is wet or out of reach" {
+  var game = samples.relay_after([:throw(:asha), :throw(:dev), :sweets(:hari)])
+  samples.wait_until(edit game, 2)
+  expect overview(game).last_items(6) == [
+    "  You (pink)     powder 2  sweets 2  invitations 2    score 0, heading for 9",
+    "  Meera (green)  powder 2  sweets 2  invitations 2    score 5, heading for 5",
+    "  Kabir (blue)   powder 3  sweets 1  invitations 2    score 0, heading for 0",
+    "  Wet with pink: Asha until 10:15, Bilal until 10:45",
+    "  Wet with green: Dev until 10:15",
+    "  Too near Uncle Om to approach: Dev",
+  ]
+
+  samples.wait_until(edit game, 3)
+  expect overview(game).last() == "  Wet with pink: Bilal until 10:45"
+}

@@ -1,0 +1,75 @@
+// Tells what the players did, and where their colors went.
+import ./game { Game, Played, Refusal }
+import ./people { Friend, Player, uncle }
+import ./powder { Chain, Throw, carrier }
+import ./prose { listing }
+import ./shirt { Shirt }
+import ./timetable { Time, clock }
+
+pub fn deed(game: Game, played: Played) -> Text {
+  player = played.player
+  scene = game.timetable.scenes[played.time]
+  who = player.title
+  s = if player is :you { "" } else { "s" }
+  match played.move {
+    :throw(friend) =>
+      "{who} throw{s} {player.color} on {friend.title} at the {scene.place_of(friend).title}."
+    :sweets(friend) =>
+      "{who} keep{s} {friend.title} at the {scene.place_of(friend).title} with sweets."
+    :invite(friend, place) => "{who} invite{s} {friend.title} down the street to the {place.title}."
+    :wait => "{who} wait{s}."
+  }
+}
+
+pub fn excuse(game: Game, refusal: Refusal) -> Text {
+  scene = game.scene()
+  match refusal {
+    :game_over => "That would be after noon, when the contest is over."
+    :used_up(supply) => "You have no {supply.name} left."
+    :in_sight(friend) => "{friend.title} is too near {uncle}, who would see you coming."
+    :busy(friend) => "{friend.title} is busy with another player this turn."
+    :not_next_door(friend) => {
+      here = scene.place_of(friend)
+      ways = listing(here.neighbors().map(place => "the {place.title}"))
+      "{friend.title} is at the {here.title}, where the streets lead to {ways}."
+    }
+    :going_anyway(friend, place) => "{friend.title} is going to the {place.title} anyway."
+  }
+}
+
+// Tells of the embraces at this time that passed a color on, or marked the shirt.
+pub fn embraces(game: Game, time: Time) -> List<Text> {
+  scene = game.timetable.scenes[time]
+  var lines = List<Text>()
+  for (giver, taker), colors in passes(game, time) {
+    place = scene.place_of(taker).title
+    lines.push("At the {place}, {giver.title} passes {listing(colors)} to {taker.title}.")
+  }
+
+  shirt = Shirt.at(game, time)
+  for friend in scene.friends_at(scene.uncle) {
+    var colors = List<Text>()
+    for mark in shirt.layers(friend).filter(mark => mark.time == time) {
+      colors.push_unique(mark.throw.player.color)
+    }
+
+    stain = if colors.is_empty() { "no mark." } else { "{listing(colors)} on his {friend.patch}!" }
+    lines.push("At the {scene.uncle.title}, {friend.title} embraces {uncle} and leaves {stain}")
+  }
+
+  lines
+}
+
+// Finds the colors that passed at this time, by who gave them to whom.
+fn passes(game: Game, time: Time) -> Map<(Friend, Friend), List<Text>> {
+  var colors = Map<(Friend, Friend), List<Text>>()
+  for throw in game.throws_until(time) {
+    for chain in game.trail_until(throw, time).chains {
+      if chain.size == 1 or carrier(chain).time != time { continue }
+      pair = (chain[chain.size - 2].friend, carrier(chain).friend)
+      colors.get_or_insert(pair, []).push_unique(throw.player.color)
+    }
+  }
+
+  colors
+}
