@@ -1,7 +1,8 @@
 // The Last White Shirt: a Holi contest, played in whole lines of text.
 import cli
-import ./board
-import ./game
+import io
+import ./game { Game }
+import ./session
 import ./setup
 
 // A Holi contest. Plan a chain of embraces that carries your color to the last white shirt in town.
@@ -13,7 +14,23 @@ Options is cli.Cli { morning as "--morning N" }
 
 fn main() -> u8 {
   options = cli.read<Options>("white-shirt") catch e { return cli.report(e) }
-  timetable = setup.morning(options.morning else (1 + Random.below(9999)))
-  for line in board.overview(game.Game(timetable)) { Console.print(line) }
+  morning = options.morning else (1 + Random.below(9999))
+  play(morning) catch e { return io.report(1, "white-shirt: {e}") }
   0
+}
+
+fn play(morning: Int) {
+  var game = Game(setup.morning(morning)), input = io.stdin()
+  show(session.greeting(game, morning))
+  while input.read_line() is some(line) {
+    reply = session.respond(edit game, line.utf8_lossy())
+    show(reply.lines)
+    if reply.is_last { return }
+  }
+
+  show(session.farewell())
+}
+
+fn show(lines: [Text]) {
+  for line in lines { Console.print(line) }
 }

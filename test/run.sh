@@ -1,6 +1,7 @@
 #!/bin/sh
-# Runs the built program, $PROGRAM, in an empty folder.
+# Plays the built program, $PROGRAM, in an empty folder.
 set -eu
 
-"$PROGRAM" > out
-grep -q 'Gate:U -* Well' out
+yes wait | head -n 10 | "$PROGRAM" > out
+grep -q 'turn 10 of 10' out
+grep -q 'The clock moves on to 12:00' out

@@ -1,0 +1,7 @@
+MOVES
+  throw asha          color Asha, who can pass it on from the next turn
+  sweets asha         keep her where she is, so that her walk runs a turn late
+  invite asha well    send her one street to the Well, then back to her walk
+  wait                let the turn go by
+THESE TAKE NO TURN
+  look, help, quit    words can be cut short, as in: t a

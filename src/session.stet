@@ -1,0 +1,63 @@
+// Answers each line that the player types with the lines to print.
+import ./board
+import ./commands
+import ./game { Game, Move }
+import ./people { uncle }
+import ./prose { labeled, paragraph }
+import ./rivals
+import ./story
+import ./timetable { clock }
+
+const rules_page: Str = embed "rules.txt"
+const commands_page: Str = embed "commands.txt"
+const prompt = "Your move?"
+
+pub data Reply { lines: List<Text>, is_last: Bool = false }
+
+pub fn greeting(game: Game, morning: Int) -> List<Text> {
+  bet = "It's Holi, and {uncle} has bet that he can stroll from the Gate to the Ghat by noon with "
+    + "his shirt still white. He won't let a player near him. But he'd never refuse a friend's "
+    + "embrace, and his friends have all posted their walks..."
+  var lines: List<Text> = ["THE LAST WHITE SHIRT, morning {morning}", ""]
+  lines += paragraph(bet) + [""] + help() + [""] + board.overview(game) + [prompt]
+  lines
+}
+
+pub fn respond(edit game: Game, line: Str) -> Reply {
+  command = commands.parse(line) catch mistake { return asking_again([mistake.message]) }
+  match command {
+    :play(move) => take_turn(edit game, move)
+    :look => asking_again(board.overview(game))
+    :help => asking_again(help())
+    :quit => Reply { lines: farewell(), is_last: true }
+  }
+}
+
+pub fn farewell() -> List<Text> { ["You slip away before noon. Happy Holi!"] }
+
+fn asking_again(take lines: List<Text>) -> Reply { Reply { lines: lines + [prompt] } }
+
+fn help() -> List<Text> {
+  "{rules_page}\n{commands_page}".lines().map(line => "{line}")
+}
+
+// Makes the player's move and then the rivals', which brings the next quarter of an hour.
+fn take_turn(edit game: Game, move: Move) -> Reply {
+  earlier_moves = game.history.size
+  game.play(move) catch refusal { return asking_again(paragraph(story.excuse(game, refusal))) }
+  while game.turn != :you {
+    game.play(rivals.choose(game)) catch _ { panic("a rival only chooses legal moves") }
+  }
+
+  var lines: List<Text> = [""]
+  for played in game.history[earlier_moves..] { lines.push(story.deed(game, played)) }
+  lines.push("The clock moves on to {clock(game.now)}.")
+  for embrace in story.embraces(game, game.now) { lines += labeled("  ", embrace) }
+  lines.push("")
+
+  if game.is_over() {
+    return Reply { lines: lines + ["It's noon."], is_last: true }
+  }
+
+  asking_again(lines + board.overview(game))
+}
