@@ -3,7 +3,7 @@ import ./game { Move }
 import ./people { Friend }
 import ./town { Place }
 
-pub type Command = play(Move) | look | help | quit
+pub type Command = play(Move) | look | shirt | help | quit
 
 pub table Mistake | message: Str {
   unknown_command | "That isn't a command. Type help to list them."
@@ -16,7 +16,7 @@ pub table Mistake | message: Str {
   extra_words     | "That command takes no other words."
 }
 
-type Verb = throw | sweets | invite | wait | look | help | quit
+type Verb = throw | sweets | invite | wait | look | shirt | help | quit
 
 // These can be left in or out, as in "invite Asha to the Well".
 const filler: List<Text> = ["on", "at", "to", "the"]
@@ -45,6 +45,7 @@ pub fn parse(line: Str) -> Command {
     }
     :wait => alone(:play(:wait), rest)
     :look => alone(:look, rest)
+    :shirt => alone(:shirt, rest)
     :help => alone(:help, rest)
     :quit => alone(:quit, rest)
   }

@@ -4,4 +4,5 @@ MOVES
   invite asha well    send her one street to the Well, then back to her walk
   wait                let the turn go by
 THESE TAKE NO TURN
+  shirt               see the shirt as it is now
   look, help, quit    words can be cut short, as in: t a

@@ -17,11 +17,11 @@ pub table Friend | title: Str | patch: Str {
   hari           | "Hari"     | "hem"
 }
 
-// The players take their turns in this order.
-pub table Player | title: Str | color: Str {
-  you            | "You"      | "pink"
-  meera          | "Meera"    | "green"
-  kabir          | "Kabir"    | "blue"
+// The players take their turns in this order. The ink draws their color on the shirt.
+pub table Player | title: Str | color: Str | ink: u8 {
+  you            | "You"      | "pink"     | '@'
+  meera          | "Meera"    | "green"    | '#'
+  kabir          | "Kabir"    | "blue"     | '%'
 }
 
 expect Friend.all.size == friend_count

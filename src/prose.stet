@@ -19,6 +19,12 @@ pub fn labeled(label: Str, text: Str) -> List<Text> {
   rows
 }
 
+// Like `labeled`, but for the steps of a chain, which are never split between rows.
+pub fn labeled_steps(label: Str, steps: [Text]) -> List<Text> {
+  labeled(label, steps.map(step => step.replace(" ", "_")).join(" "))
+    .map(row => row.replace("_", " "))
+}
+
 pub fn paragraph(text: Str) -> List<Text> { labeled("", text) }
 
 expect listing(["a"]) == "a" and listing(["a", "b", "c"]) == "a, b and c"

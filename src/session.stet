@@ -1,6 +1,7 @@
 // Answers each line that the player types with the lines to print.
 import ./board
 import ./commands
+import ./ending
 import ./game { Game, Move }
 import ./people { uncle }
 import ./prose { labeled, paragraph }
@@ -28,6 +29,7 @@ pub fn respond(edit game: Game, line: Str) -> Reply {
   match command {
     :play(move) => take_turn(edit game, move)
     :look => asking_again(board.overview(game))
+    :shirt => asking_again(ending.shirt_report(game, game.now))
     :help => asking_again(help())
     :quit => Reply { lines: farewell(), is_last: true }
   }
@@ -56,7 +58,7 @@ fn take_turn(edit game: Game, move: Move) -> Reply {
   lines.push("")
 
   if game.is_over() {
-    return Reply { lines: lines + ["It's noon."], is_last: true }
+    return Reply { lines: lines + ending.finale(game), is_last: true }
   }
 
   asking_again(lines + board.overview(game))

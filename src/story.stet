@@ -1,8 +1,8 @@
 // Tells what the players did, and where their colors went.
 import ./game { Game, Played, Refusal }
-import ./people { Friend, Player, uncle }
-import ./powder { Chain, Throw, carrier }
-import ./prose { listing }
+import ./people { Friend, uncle }
+import ./powder { Mark, carrier }
+import ./prose { labeled_steps, listing }
 import ./shirt { Shirt }
 import ./timetable { Time, clock }
 
@@ -72,4 +72,17 @@ fn passes(game: Game, time: Time) -> Map<(Friend, Friend), List<Text>> {
   }
 
   colors
+}
+
+// Gives a mark's chain, from the player's throw to the shirt, with each place and time.
+pub fn mark_chain(label: Str, game: Game, mark: Mark) -> List<Text> {
+  scenes = game.timetable.scenes
+  var steps: List<Text> = [mark.throw.player.title]
+  for link in mark.chain {
+    place = scenes[link.time].place_of(link.friend)
+    steps.push("> {link.friend.title} ({place.title} {clock(link.time)})")
+  }
+
+  steps.push("> shirt ({scenes[mark.time].uncle.title} {clock(mark.time)})")
+  labeled_steps(label, steps)
 }

@@ -1,0 +1,30 @@
+import ./samples { relay_after, wait_until }
+
+const expected_ending: Str = embed "../test/ending.txt"
+
+test "the ending shows the chain behind each mark" {
+  var game = relay_after([:throw(:asha), :wait, :throw(:dev)])
+  wait_until(edit game, 4)
+  game.play(:wait)
+  game.play(:throw(:chitra))
+  wait_until(edit game, noon)
+  expect finale(game).join("\n") == expected_ending.trim_end()
+}
+
+test "the shirt shows no mark before it lands" {
+  game = relay_after([:throw(:asha)])
+  expect shirt_report(game, 6) == shirt_report(relay_after([]), noon)
+  expect shirt_report(game, 6)[0] == "The shirt is spotless."
+}
+
+test "each friend's patch is drawn" {
+  friend = each(Friend.all)
+  expect template.has(u8(Int('a') + Int(friend))) and template.has(u8(Int('A') + Int(friend)))
+}
+
+test "each way to end has its verdict" {
+  expect verdict([]).starts_with("Uncle Om wins his bet!")
+  expect verdict([:you]).starts_with("You win!")
+  expect verdict([:kabir]).starts_with("Kabir wins!")
+  expect verdict([:you, :meera]).starts_with("You and Meera share the win")
+}
