@@ -3,7 +3,7 @@ import ./game { Move }
 import ./people { Friend }
 import ./town { Place }
 
-pub type Command = play(Move) | look | shirt | help | quit
+pub type Command = play(Move) | preview(List<Move>) | look | shirt | help | quit
 
 pub table Mistake | message: Str {
   unknown_command | "That isn't a command. Type help to list them."
@@ -13,41 +13,57 @@ pub table Mistake | message: Str {
   throw_usage     | "Name one friend, as in: throw asha"
   sweets_usage    | "Name one friend, as in: sweets asha"
   invite_usage    | "Name a friend and a place, as in: invite asha well"
+  preview_usage   | "List your next moves, as in: preview throw asha, wait, sweets dev"
   extra_words     | "That command takes no other words."
 }
 
-type Verb = throw | sweets | invite | wait | look | shirt | help | quit
+type Verb = throw | sweets | invite | wait | preview | look | shirt | help | quit
 
 // These can be left in or out, as in "invite Asha to the Well".
 const filler: List<Text> = ["on", "at", "to", "the"]
 
 pub fn parse(line: Str) -> Command {
-  text = line.lower_ascii().replace("uncle om", "uncle")
+  text = line.lower_ascii().replace("uncle om", "uncle").replace(",", " , ")
   words = text.words().filter(word => not filler.any(other => other == word))
   [first, ..] = words else return :look
   rest = words[1..]
 
-  // Where two verbs begin alike, the earlier one in `Verb` wins.
-  verb =
-    Verb.all.first_where(verb => verb.name.starts_with(first)) else fail Mistake.unknown_command
-  match verb {
-    :throw => {
-      [name] = rest else fail Mistake.throw_usage
-      :play(:throw(parse_friend(name)))
-    }
-    :sweets => {
-      [name] = rest else fail Mistake.sweets_usage
-      :play(:sweets(parse_friend(name)))
-    }
-    :invite => {
-      [name, place] = rest else fail Mistake.invite_usage
-      :play(:invite(parse_friend(name), parse_place(place)))
-    }
-    :wait => alone(:play(:wait), rest)
+  match parse_verb(first) {
+    :throw | :sweets | :invite | :wait => :play(parse_move(words))
+    :preview if rest.is_empty() => :preview([])
+    :preview => :preview(rest.split_where(word => word == ",").map(move => parse_move(move)))
     :look => alone(:look, rest)
     :shirt => alone(:shirt, rest)
     :help => alone(:help, rest)
     :quit => alone(:quit, rest)
+  }
+}
+
+// Where two verbs begin alike, the earlier one in `Verb` wins.
+fn parse_verb(word: Str) -> Verb {
+  Verb.all.first_where(verb => verb.name.starts_with(word)) else fail Mistake.unknown_command
+}
+
+fn parse_move(words: [Str]) -> Move {
+  [first, ..] = words else fail Mistake.preview_usage
+  rest = words[1..]
+  verb = parse_verb(first) catch _ { fail Mistake.preview_usage }
+  match verb {
+    :throw => {
+      [name] = rest else fail Mistake.throw_usage
+      :throw(parse_friend(name))
+    }
+    :sweets => {
+      [name] = rest else fail Mistake.sweets_usage
+      :sweets(parse_friend(name))
+    }
+    :invite => {
+      [name, place] = rest else fail Mistake.invite_usage
+      :invite(parse_friend(name), parse_place(place))
+    }
+    :wait if rest.is_empty() => :wait
+    :wait => fail Mistake.extra_words
+    else => fail Mistake.preview_usage
   }
 }
 

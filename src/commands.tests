@@ -22,3 +22,12 @@ test "a mistake is named" {
 test "no line causes a panic" (line: Text) {
   _ = parse(line) catch _ {}
 }
+
+test "every plan can be previewed" (plan: List<Move>) {
+  expect parse("preview {plan.map(move => spelling(move)).join(", ")}") == :preview(plan)
+}
+
+test "a plan is made of moves" {
+  expect parse("p t a,w") == :preview([:throw(:asha), :wait])
+  expect parse(each("preview asha", "preview quit", "preview wait,,wait")) fails :preview_usage
+}

@@ -4,5 +4,7 @@ MOVES
   invite asha well    send her one street to the Well, then back to her walk
   wait                let the turn go by
 THESE TAKE NO TURN
+  preview throw asha  see what a move would do; alone, lists the coming marks
+  preview throw asha, wait, sweets dev      the same for your next few turns
   shirt               see the shirt as it is now
   look, help, quit    words can be cut short, as in: t a

@@ -55,10 +55,7 @@ fn chains(game: Game, shirt: Shirt) -> List<Text> {
   for friend in Friend.all {
     for depth, mark in shirt.layers(friend).reversed() {
       if depth == 0 { lines.push("On the {friend.patch}:") }
-      layer = if depth == 0 { "top" } else { "under" }
-      points = "{shirt.points(mark)}".pad_start(2)
-      label = "  {layer.pad_end(6)}{mark.throw.player.color.pad_end(6)}{points}  "
-      lines += story.mark_chain(label, game, mark)
+      lines += story.mark_line(game, shirt, mark)
     }
   }
 

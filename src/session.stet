@@ -4,6 +4,7 @@ import ./commands
 import ./ending
 import ./game { Game, Move }
 import ./people { uncle }
+import ./preview
 import ./prose { labeled, paragraph }
 import ./rivals
 import ./story
@@ -28,6 +29,7 @@ pub fn respond(edit game: Game, line: Str) -> Reply {
   command = commands.parse(line) catch mistake { return asking_again([mistake.message]) }
   match command {
     :play(move) => take_turn(edit game, move)
+    :preview(plan) => asking_again(preview.report(game, plan))
     :look => asking_again(board.overview(game))
     :shirt => asking_again(ending.shirt_report(game, game.now))
     :help => asking_again(help())

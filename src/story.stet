@@ -1,7 +1,7 @@
 // Tells what the players did, and where their colors went.
 import ./game { Game, Played, Refusal }
 import ./people { Friend, uncle }
-import ./powder { Mark, carrier }
+import ./powder { Link, Mark, carrier }
 import ./prose { labeled_steps, listing }
 import ./shirt { Shirt }
 import ./timetable { Time, clock }
@@ -74,15 +74,20 @@ fn passes(game: Game, time: Time) -> Map<(Friend, Friend), List<Text>> {
   colors
 }
 
-// Gives a mark's chain, from the player's throw to the shirt, with each place and time.
-pub fn mark_chain(label: Str, game: Game, mark: Mark) -> List<Text> {
-  scenes = game.timetable.scenes
-  var steps: List<Text> = [mark.throw.player.title]
-  for link in mark.chain {
-    place = scenes[link.time].place_of(link.friend)
-    steps.push("> {link.friend.title} ({place.title} {clock(link.time)})")
-  }
+// Gives a mark's points on this shirt, and its chain from the player's throw.
+pub fn mark_line(game: Game, shirt: Shirt, mark: Mark) -> List<Text> {
+  layer = if shirt.is_on_top(mark) { "top" } else { "under" }
+  points = "{shirt.points(mark)}".pad_start(2)
+  label = "  {layer.pad_end(6)}{mark.throw.player.color.pad_end(6)}{points}  "
 
-  steps.push("> shirt ({scenes[mark.time].uncle.title} {clock(mark.time)})")
+  var steps: List<Text> = [mark.throw.player.title]
+  for link in mark.chain { steps.push("> {stop(game, link)}") }
+  steps.push("> shirt ({game.timetable.scenes[mark.time].uncle.title} {clock(mark.time)})")
   labeled_steps(label, steps)
+}
+
+// Names a friend, with where and when they got a color.
+pub fn stop(game: Game, link: Link) -> Text {
+  place = game.timetable.scenes[link.time].place_of(link.friend)
+  "{link.friend.title} ({place.title} {clock(link.time)})"
 }

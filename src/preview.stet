@@ -1,0 +1,101 @@
+// Shows what a plan would lead to. It plays the plan on a copy of the real game, by the real rules.
+import ./commands
+import ./game { Game, Move }
+import ./people { Friend, Player }
+import ./powder { Mark, carrier }
+import ./prose { labeled_steps, paragraph }
+import ./shirt { Shirt }
+import ./story
+import ./timetable { clock, noon }
+
+// The plan has a move for each of the coming turns. With no moves, this lists the coming marks.
+pub fn report(game: Game, plan: [Move]) -> List<Text> {
+  if plan.is_empty() { return coming_marks(game) }
+
+  var planned = copy game, lines: List<Text> = ["Preview, if nobody makes any other move:"]
+  for move in plan {
+    time = clock(planned.now)
+    planned.play(move) catch refusal {
+      excuse = story.excuse(planned, refusal)
+      return paragraph("At {time} you couldn't {commands.spelling(move)}. {excuse}")
+    }
+
+    played = planned.history[planned.history.size - 1]
+    lines.push("  {time.pad_start(5)}  {story.deed(planned, played)}")
+    while planned.turn != :you {
+      planned.play(:wait) catch _ { panic("a rival can always wait") }
+    }
+  }
+
+  lines
+    + changed_walks(game, planned)
+    + new_trails(game, planned)
+    + changed_marks(game, planned)
+    + [score_changes(game, planned)]
+}
+
+fn coming_marks(game: Game) -> List<Text> {
+  coming = Shirt.at(game, noon).marks.filter(mark => mark.time > game.now)
+  if coming.is_empty() { return ["No color is on its way to the shirt."] }
+  mark_list("These marks will land if nobody changes a walk:", game, coming)
+}
+
+fn changed_walks(game: Game, planned: Game) -> List<Text> {
+  Friend.all.flat_map(friend => {
+    posted = game.timetable.walk_of(friend)
+    var stops = List<Text>()
+    for time, place in planned.timetable.walk_of(friend) {
+      if place != posted[time] { stops.push("{place.title} {clock(time)}") }
+    }
+
+    if stops.is_empty() { [] } else { labeled_steps("{friend.title}'s new stops: ", commas(stops)) }
+  })
+}
+
+// Says whom each of the plan's throws would color, whether or not that leads to the shirt.
+fn new_trails(game: Game, planned: Game) -> List<Text> {
+  planned.throws_until(noon).filter(throw => throw.time >= game.now).flat_map(throw => {
+    stops =
+      planned.trail_until(throw, noon).chains[1..].map(chain => story.stop(planned, carrier(chain)))
+    label = "{throw.friend.title}'s powder reaches "
+    if stops.is_empty() { ["{label}no other friend."] } else { labeled_steps(label, commas(stops)) }
+  })
+}
+
+fn commas(items: [Text]) -> List<Text> {
+  var separated = copy items
+  for at, edit item in separated {
+    item.add(if at == items.size - 1 { "." } else { "," })
+  }
+
+  separated
+}
+
+fn changed_marks(game: Game, planned: Game) -> List<Text> {
+  before = Shirt.at(game, noon).marks
+  after = Shirt.at(planned, noon).marks
+  gained = after.filter(mark => not before.has(mark))
+  lost = before.filter(mark => not after.has(mark))
+  if gained.is_empty() and lost.is_empty() { return ["That changes nothing on the shirt."] }
+  mark_list("New marks:", planned, gained) + mark_list("Marks that no longer land:", game, lost)
+}
+
+fn mark_list(heading: Str, game: Game, marks: [Mark]) -> List<Text> {
+  if marks.is_empty() { return [] }
+
+  shirt = Shirt.at(game, noon)
+  var lines: List<Text> = [heading]
+  for mark in marks { lines += story.mark_line(game, shirt, mark) }
+  lines
+}
+
+fn score_changes(game: Game, planned: Game) -> Text {
+  scores = Player.all.map(player => {
+    score = Shirt.at(planned, noon).score(player)
+    change = score - Shirt.at(game, noon).score(player)
+    note = if change > 0 { " (+{change})" } else if change < 0 { " ({change})" } else { "" }
+    "{player.title} {score}{note}"
+  })
+
+  "Score at noon: {scores.join(", ")}."
+}
