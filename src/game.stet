@@ -142,6 +142,10 @@ pub fn Game.play(edit self, move: Move) {
   }
 }
 
+pub spec fn Game.has_made(self, throw: Throw) -> Bool {
+  @history.has(Played { player: throw.player, time: throw.time, move: :throw(throw.friend) })
+}
+
 // Lists the throws that were made by that time, oldest first.
 pub fn Game.throws_until(self, time: Time) -> List<Throw> {
   @history.filter_map(played => {
@@ -163,10 +167,15 @@ pub fn Game.trail_until(self, throw: Throw, time: Time) -> Trail {
 pub fn Game.marks_until(self, time: Time) -> List<Mark> {
   // Each mark comes from a throw that its player really made, along meetings that really happen.
   claim every mark in result {
-    throw = mark.throw
-    @history.has(Played { player: throw.player, time: throw.time, move: :throw(throw.friend) })
-      and mark.time <= time
-      and is_true_mark(@timetable.scenes, mark)
+    @has_made(mark.throw) and mark.time <= time and is_true_mark(@timetable.scenes, mark)
+  }
+
+  // A throw's marks depend on nothing but that throw and the walks up to this time.
+  claim every mark: Mark {
+    result.has(mark)
+      == (@has_made(mark.throw)
+        and mark.throw.time <= time
+        and powder.trace(@timetable.scenes[..time + 1], mark.throw).marks.has(mark))
   }
 
   @throws_until(time).flat_map(throw => @trail_until(throw, time).marks)

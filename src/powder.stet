@@ -59,6 +59,26 @@ pub fn trace(scenes: [Scene], throw: Throw) -> Trail {
   trace(scenes[..time], throw).after_embraces(throw, scenes[time], time)
 }
 
+// Later scenes neither add a mark to an earlier time nor take one away.
+pub proof fn earlier_marks_stay(scenes: [Scene], throw: Throw, time: Time, mark: Mark) {
+  require throw.time <= time < scenes.size <= noon + 1
+  claim trace(scenes[..time + 1], throw).marks.has(mark)
+    == (trace(scenes, throw).marks.has(mark) and mark.time <= time)
+  decreases scenes.size
+
+  last = scenes.size - 1
+  if time < last {
+    earlier_marks_stay(scenes[..last], throw, time, mark)
+    prove scenes[..last][..time + 1] == scenes[..time + 1]
+    prove trace(scenes, throw)
+        == trace(scenes[..last], throw).after_embraces(throw, scenes[last], last) by {
+      unfold trace(scenes, throw) 1
+    }
+  } else {
+    prove scenes[..time + 1] == scenes
+  }
+}
+
 // Only those who arrived wet pass the color on, so it crosses one embrace in each turn.
 fn Trail.after_embraces(self, throw: Throw, scene: Scene, time: Time) -> Trail {
   wet = @chains.filter(chain => is_wet(carrier(chain), time))

@@ -1,4 +1,7 @@
+import ./ending
+import ./rivals
 import ./samples { relay_after, wait_until }
+import ./setup
 
 test "a throw's preview shows whom it reaches, its marks and the score" {
   expect report(relay_after([]), [:throw(:asha)]) == [
@@ -38,4 +41,47 @@ test "with no plan, it lists the marks that have yet to land" {
   expect report(game, []).size == 3 and report(game, [])[1].contains("pink")
   wait_until(edit game, 7)
   expect report(game, []) == ["No color is on its way to the shirt."]
+}
+
+// Plays the legal ones among the moves, and waits in place of the others.
+fn play_freely(edit game: Game, moves: [Move]) {
+  for move in moves {
+    if not game.is_over() {
+      game.play(if game.refusal(move) is none { move } else { :wait })
+    }
+  }
+}
+
+// Reads the printed chains, without their layers and points, which a later throw may change.
+fn printed_chains(lines: [Text]) -> List<Text> {
+  var chains = List<Text>()
+  for line in lines {
+    if line.starts_with("Marks that no longer land") { break }
+    if line.starts_with("  top ") or line.starts_with("  under ") {
+      chains.push(line[18..])
+    } else if line.trim_start().starts_with("> ") {
+      chains[chains.size - 1].add(line[17..])
+    }
+  }
+
+  chains
+}
+
+test "the ending prints each previewed chain, whatever is thrown afterward" (
+  morning: u8,
+  opening: [Move; 6],
+  later_throws: [Friend; 24],
+) {
+  var game = Game(setup.morning(morning))
+  play_freely(edit game, opening)
+  move = rivals.choose(game)
+  previewed = printed_chains(report(game, [move]))
+  game.play(move)
+  coming = printed_chains(report(game, []))
+  play_freely(edit game, later_throws.map(friend => Move.throw(friend)))
+
+  expect game.is_over()
+  ended = printed_chains(ending.finale(game))
+  expect ended.size == game.marks_until(noon).size
+  for chain in previewed + coming { expect ended.has(chain) }
 }

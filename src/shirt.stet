@@ -11,6 +11,8 @@ pub const top_bonus = 3
 pub type Shirt { pub readonly marks: List<Mark> }
 
 pub fn Shirt.at(game: Game, time: Time) -> Shirt {
+  claim is_permutation(result.marks, game.marks_until(time))
+
   // The sort is stable, so when one embrace leaves several marks, the newest throw's is on top.
   Shirt { marks: game.marks_until(time).sorted_by(mark => mark.time) }
 }
