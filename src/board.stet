@@ -2,7 +2,7 @@
 import ./game { Game, Supply, is_in_sight }
 import ./people { Friend, Player, uncle }
 import ./powder { carrier, is_wet, wet_turns }
-import ./prose { labeled, listing }
+import ./prose { labeled, labeled_steps, listing }
 import ./shirt { Shirt }
 import ./timetable { Scene, Time, Timetable, clock, noon }
 import ./town { Place }
@@ -104,4 +104,23 @@ fn watched_friends(scene: Scene) -> List<Text> {
   } else {
     labeled("  Too near {uncle} to approach: ", listing(watched))
   }
+}
+
+// Lists the meetings to come, with a row for each time.
+pub fn meetings(game: Game) -> List<Text> {
+  var lines = List<Text>()
+  for time in game.now + 1..=noon {
+    groups = Place.all.filter_map(place => meeting(game.timetable.scenes[time], place))
+    if not groups.is_empty() {
+      lines += labeled_steps("  {clock(time).pad_start(5)}  ", groups)
+    }
+  }
+
+  if lines.is_empty() { ["Nobody else will meet, unless a walk changes."] } else { lines }
+}
+
+fn meeting(scene: Scene, place: Place) -> Text? {
+  var names = scene.friends_at(place).map(friend => "{friend.title}")
+  if scene.uncle == place { names.push(uncle.upper_ascii()) }
+  if names.size > 1 { "[{place.title}: {names.join(", ")}]" } else { none }
 }

@@ -45,3 +45,13 @@ test "the overview ends with the scores, and who is wet or out of reach" {
   samples.wait_until(edit game, 3)
   expect overview(game).last() == "  Wet with pink: Bilal until 10:45"
 }
+
+test "the meetings to come are listed by time" {
+  var game = samples.relay_after([])
+  samples.wait_until(edit game, 6)
+  expect meetings(game).first_items(3) == [
+    "  11:15  [Fort: Asha, Bilal] [Kiln: Esha, Farid, Gita, Hari]",
+    "         [Dome: Chitra, UNCLE OM]",
+    "  11:30  [Kiln: Esha, Farid, Gita, Hari]",
+  ]
+}

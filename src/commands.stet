@@ -3,7 +3,7 @@ import ./game { Move }
 import ./people { Friend }
 import ./town { Place }
 
-pub type Command = play(Move) | preview(List<Move>) | look | shirt | help | quit
+pub type Command = play(Move) | preview(List<Move>) | meetings | look | shirt | help | hint | quit
 
 pub table Mistake | message: Str {
   unknown_command | "That isn't a command. Type help to list them."
@@ -17,7 +17,7 @@ pub table Mistake | message: Str {
   extra_words     | "That command takes no other words."
 }
 
-type Verb = throw | sweets | invite | wait | preview | look | shirt | help | quit
+type Verb = throw | sweets | invite | wait | preview | meetings | look | shirt | help | hint | quit
 
 // These can be left in or out, as in "invite Asha to the Well".
 const filler: List<Text> = ["on", "at", "to", "the"]
@@ -32,9 +32,11 @@ pub fn parse(line: Str) -> Command {
     :throw | :sweets | :invite | :wait => :play(parse_move(words))
     :preview if rest.is_empty() => :preview([])
     :preview => :preview(rest.split_where(word => word == ",").map(move => parse_move(move)))
+    :meetings => alone(:meetings, rest)
     :look => alone(:look, rest)
     :shirt => alone(:shirt, rest)
     :help => alone(:help, rest)
+    :hint => alone(:hint, rest)
     :quit => alone(:quit, rest)
   }
 }

@@ -6,5 +6,7 @@ MOVES
 THESE TAKE NO TURN
   preview throw asha  see what a move would do; alone, lists the coming marks
   preview throw asha, wait, sweets dev      the same for your next few turns
+  meetings            list who will meet, where and when
+  hint                ask for a suggestion
   shirt               see the shirt as it is now
   look, help, quit    words can be cut short, as in: t a

@@ -30,9 +30,11 @@ pub fn respond(edit game: Game, line: Str) -> Reply {
   match command {
     :play(move) => take_turn(edit game, move)
     :preview(plan) => asking_again(preview.report(game, plan))
+    :meetings => asking_again(board.meetings(game))
     :look => asking_again(board.overview(game))
     :shirt => asking_again(ending.shirt_report(game, game.now))
     :help => asking_again(help())
+    :hint => asking_again(hint(game))
     :quit => Reply { lines: farewell(), is_last: true }
   }
 }
@@ -43,6 +45,15 @@ fn asking_again(take lines: List<Text>) -> Reply { Reply { lines: lines + [promp
 
 fn help() -> List<Text> {
   "{rules_page}\n{commands_page}".lines().map(line => "{line}")
+}
+
+// Suggests the move that the computer would make in the player's seat.
+fn hint(game: Game) -> List<Text> {
+  move = rivals.choose(game)
+  if move is :wait { return ["Try: wait. Your supplies may be worth more later."] }
+
+  var lines: List<Text> = ["Try: {commands.spelling(move)}"]
+  lines + preview.report(game, [move])
 }
 
 // Makes the player's move and then the rivals', which brings the next quarter of an hour.

@@ -10,12 +10,21 @@ test "a move is followed by the rivals', and then by the next turn" {
 
 test "only a legal move takes a turn" {
   var game = relay_after([])
-  reply = respond(edit game, each("", "look", "help", "dance", "throw om", "invite asha gate"))
-  expect game.history.is_empty() and not reply.is_last and reply.lines.last() == "Your move?"
+  looking = ["", "look", "help", "hint", "meetings", "shirt", "preview", "preview sweets asha"]
+  mistaken = ["dance", "throw om", "invite asha gate"]
+  reply = respond(edit game, each(looking[..] + mistaken[..]))
+  expect game.history.is_empty() and game.timetable.scenes == samples.relay().scenes
+  expect not reply.is_last and reply.lines.last() == "Your move?"
 }
 
 test "the tenth turn is the last" {
   var game = relay_after([])
   for _ in 0..9 { expect not respond(edit game, "wait").is_last }
   expect respond(edit game, "wait").is_last
+}
+
+test "a hint names a move, and previews it" {
+  var game = relay_after([:wait, :wait, :wait])
+  lines = respond(edit game, "hint").lines
+  expect lines[0] == "Try: throw asha" and lines.has("Score at noon: You 9 (+9), Meera 0, Kabir 0.")
 }
