@@ -1,7 +1,9 @@
 // The Last White Shirt: a Holi contest, played in whole lines of text.
 import cli
 import io
+import terminal
 import ./game { Game }
+import ./paint
 import ./session
 import ./setup
 
@@ -32,5 +34,8 @@ fn play(morning: Int) {
 }
 
 fn show(lines: [Text]) {
-  for line in lines { Console.print(line) }
+  is_plain = terminal.palette(:output) is :plain | :no_color
+  for line in lines {
+    Console.print(if is_plain { line } else { paint.in_color(line) })
+  }
 }
