@@ -21,10 +21,14 @@ fn outlook(game: Game, player: Player) -> Int {
     + taste.kabir * shirt.score(:kabir)
 }
 
-// What a move has to gain to be worth its supply. That falls to nothing as the turns run out.
+// What a move has to gain to be worth its supply. That falls to nothing as the turns run out,
+// or the uncle's embraces do.
 fn price(game: Game, supply: Supply) -> Int {
   spare_turns = max(noon - game.now - game.left(game.turn, supply) - 1, 0)
-  spare_turns * if supply is :powder { 6 } else { 4 }
+  embraces = game.timetable.scenes[game.now + 1..].count(
+    scene => not scene.friends_at(scene.uncle).is_empty()
+  )
+  min(spare_turns, embraces) * if supply is :powder { 14 } else { 8 }
 }
 
 pub fn legal_moves(game: Game) -> List<Move> {
