@@ -2,7 +2,7 @@
 import ./game { Game, Supply, is_in_sight }
 import ./people { Friend, Player, uncle }
 import ./powder { carrier, is_wet, wet_turns }
-import ./prose { labeled, labeled_steps, listing }
+import ./prose { labeled, labeled_items, labeled_steps, listing }
 import ./shirt { Shirt }
 import ./timetable { Scene, Time, Timetable, clock, noon }
 import ./town { Place }
@@ -93,7 +93,7 @@ fn wet_friends(game: Game) -> List<Text> {
       "{friend.title} until {clock(min(latest.time + wet_turns, noon))}"
     })
 
-    if wet.is_empty() { [] } else { labeled("  Wet with {player.color}: ", wet.join(", ")) }
+    if wet.is_empty() { [] } else { labeled_items("  Wet with {player.color}: ", wet) }
   })
 }
 

@@ -20,7 +20,7 @@ pub table Mistake | message: Str {
 type Verb = throw | sweets | invite | wait | preview | meetings | look | shirt | help | hint | quit
 
 // These can be left in or out, as in "invite Asha to the Well".
-const filler: List<Text> = ["on", "at", "to", "the"]
+const filler: List<Text> = ["pink", "on", "at", "to", "the"]
 
 pub fn parse(line: Str) -> Command {
   text = line.lower_ascii().replace("uncle om", "uncle").replace(",", " , ")

@@ -1,6 +1,7 @@
 test "every move can be typed" (move: Move) { expect parse(spelling(move)) == :play(move) }
 
 test "words can be shortened, capitalized or padded out" {
+  expect parse("throw pink on Asha") == :play(:throw(:asha))
   expect parse("t a") == :play(:throw(:asha))
   expect parse("  Invite Hari to the WELL ") == :play(:invite(:hari, :well))
   expect parse("i g gh") == :play(:invite(:gita, :ghat))

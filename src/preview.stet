@@ -3,7 +3,7 @@ import ./commands
 import ./game { Game, Move }
 import ./people { Friend, Player }
 import ./powder { Mark, carrier }
-import ./prose { labeled_steps, paragraph }
+import ./prose { labeled_items, paragraph }
 import ./shirt { Shirt }
 import ./story
 import ./timetable { clock, noon }
@@ -17,7 +17,7 @@ pub fn report(game: Game, plan: [Move]) -> List<Text> {
     time = clock(planned.now)
     planned.play(move) catch refusal {
       excuse = story.excuse(planned, refusal)
-      return paragraph("At {time} you couldn't {commands.spelling(move)}. {excuse}")
+      return paragraph("\"{commands.spelling(move)}\" won't work at {time}. {excuse}")
     }
 
     played = planned.history[planned.history.size - 1]
@@ -48,7 +48,7 @@ fn changed_walks(game: Game, planned: Game) -> List<Text> {
       if place != posted[time] { stops.push("{place.title} {clock(time)}") }
     }
 
-    if stops.is_empty() { [] } else { labeled_steps("{friend.title}'s new stops: ", commas(stops)) }
+    if stops.is_empty() { [] } else { labeled_items("{friend.title}'s new stops: ", stops) }
   })
 }
 
@@ -58,17 +58,8 @@ fn new_trails(game: Game, planned: Game) -> List<Text> {
     stops =
       planned.trail_until(throw, noon).chains[1..].map(chain => story.stop(planned, carrier(chain)))
     label = "{throw.friend.title}'s powder reaches "
-    if stops.is_empty() { ["{label}no other friend."] } else { labeled_steps(label, commas(stops)) }
+    if stops.is_empty() { ["{label}no other friend."] } else { labeled_items(label, stops) }
   })
-}
-
-fn commas(items: [Text]) -> List<Text> {
-  var separated = copy items
-  for at, edit item in separated {
-    item.add(if at == items.size - 1 { "." } else { "," })
-  }
-
-  separated
 }
 
 fn changed_marks(game: Game, planned: Game) -> List<Text> {

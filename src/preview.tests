@@ -7,7 +7,7 @@ test "a throw's preview shows whom it reaches, its marks and the score" {
   expect report(relay_after([]), [:throw(:asha)]) == [
     "Preview, if nobody makes any other move:",
     "   9:30  You throw pink on Asha at the Pond.",
-    "Asha's powder reaches Bilal (Park 10:00), Chitra (Pond 10:30).",
+    "Asha's powder reaches Bilal (Park 10:00), Chitra (Pond 10:30)",
     "New marks:",
     "  top   pink   9  You > Asha (Pond 9:30) > Bilal (Park 10:00)",
     "                  > Chitra (Pond 10:30) > shirt (Dome 11:15)",
@@ -21,7 +21,7 @@ test "a plan's preview shows the changed walk, and the marks that it stops" {
     "Preview, if nobody makes any other move:",
     "   9:45  You wait.",
     "  10:00  You invite Bilal down the street to the Mill.",
-    "Bilal's new stops: Mill 10:15, Park 10:30, Fort 10:45.",
+    "Bilal's new stops: Mill 10:15, Park 10:30, Fort 10:45",
     "Marks that no longer land:",
     "  top   green  9  Meera > Asha (Pond 9:30) > Bilal (Park 10:00)",
     "                  > Chitra (Pond 10:30) > shirt (Dome 11:15)",
@@ -31,8 +31,9 @@ test "a plan's preview shows the changed walk, and the marks that it stops" {
 
 test "a plan is refused at its first illegal move" {
   expect report(relay_after([]), [:wait, :wait, :throw(:dev)]).join(" ")
-    == "At 10:00 you couldn't throw dev. Dev is too near Uncle Om, who would see you coming."
-  expect report(relay_after([]), List.filled(11, Move.wait))[0].starts_with("At 12:00 you couldn't")
+    == "\"throw dev\" won't work at 10:00. Dev is too near Uncle Om, who would see you coming."
+  expect report(relay_after([]), List.filled(11, Move.wait))[0]
+    .starts_with("\"wait\" won't work at 12:00.")
 }
 
 test "with no plan, it lists the marks that have yet to land" {

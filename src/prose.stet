@@ -19,10 +19,20 @@ pub fn labeled(label: Str, text: Str) -> List<Text> {
   rows
 }
 
-// Like `labeled`, but for the steps of a chain, which are never split between rows.
+// Like `labeled`, but it never splits a step between rows.
 pub fn labeled_steps(label: Str, steps: [Text]) -> List<Text> {
   labeled(label, steps.map(step => step.replace(" ", "_")).join(" "))
     .map(row => row.replace("_", " "))
+}
+
+// Like `labeled_steps`, with commas between the items.
+pub fn labeled_items(label: Str, items: [Text]) -> List<Text> {
+  var steps = List<Text>()
+  for at, item in items {
+    steps.push(if at == items.size - 1 { item } else { "{item}," })
+  }
+
+  labeled_steps(label, steps)
 }
 
 pub fn paragraph(text: Str) -> List<Text> { labeled("", text) }

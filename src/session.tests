@@ -1,4 +1,5 @@
 import ./samples { relay_after }
+import ./setup
 
 test "a move is followed by the rivals', and then by the next turn" {
   var game = relay_after([])
@@ -27,4 +28,16 @@ test "a hint names a move, and previews it" {
   var game = relay_after([:wait, :wait, :wait])
   lines = respond(edit game, "hint").lines
   expect lines[0] == "Try: throw asha" and lines.has("Score at noon: You 9 (+9), Meera 0, Kabir 0.")
+}
+
+test "every line of a game fits in 80 columns" {
+  morning = each(1..=6)
+  var game = Game(setup.morning(morning)), lines = greeting(game, morning)
+  while not game.is_over() {
+    for line in ["meetings", "hint", "preview", "shirt", commands.spelling(rivals.choose(game))] {
+      lines += respond(edit game, line).lines
+    }
+  }
+
+  expect lines.filter(line => line.size > 80) == []
 }

@@ -43,7 +43,7 @@ pub fn embraces(game: Game, time: Time) -> List<Text> {
   var lines = List<Text>()
   for (giver, taker), colors in passes(game, time) {
     place = scene.place_of(taker).title
-    lines.push("At the {place}, {giver.title} passes {listing(colors)} to {taker.title}.")
+    lines.push("{place}: {giver.title} passes {listing(colors)} to {taker.title}.")
   }
 
   shirt = Shirt.at(game, time)
@@ -54,7 +54,7 @@ pub fn embraces(game: Game, time: Time) -> List<Text> {
     }
 
     stain = if colors.is_empty() { "no mark." } else { "{listing(colors)} on his {friend.patch}!" }
-    lines.push("At the {scene.uncle.title}, {friend.title} embraces {uncle} and leaves {stain}")
+    lines.push("{scene.uncle.title}: {friend.title} embraces {uncle} and leaves {stain}")
   }
 
   lines

@@ -14,12 +14,12 @@ test "embraces are told at their own time" {
   game = relay_after([:throw(:asha), :throw(:bilal)])
   expect embraces(game, 1).is_empty()
   expect embraces(game, 2) == [
-    "At the Park, Asha passes pink to Bilal.",
-    "At the Park, Bilal passes green to Asha.",
-    "At the Neem, Dev embraces Uncle Om and leaves no mark.",
+    "Park: Asha passes pink to Bilal.",
+    "Park: Bilal passes green to Asha.",
+    "Neem: Dev embraces Uncle Om and leaves no mark.",
   ]
   expect embraces(game, 7)
-    .has("At the Dome, Chitra embraces Uncle Om and leaves pink on his right shoulder!")
+    .has("Dome: Chitra embraces Uncle Om and leaves pink on his right shoulder!")
 }
 
 test "a refused invitation lists the streets" {
