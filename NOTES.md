@@ -12,3 +12,16 @@
 5. No player gets near the man in the white shirt, or changes his walk.
 6. Nobody walks more than one street in a turn, even after sweets or an invitation.
 7. The rivals play by my rules and with my supplies, and a move that's refused costs me nothing.
+
+## Other rules
+The rules that the game prints, for wet powder, reach and scoring, are in src/rules.txt.
+- You move first in each turn, then Meera, then Kabir. The rivals see the moves made before theirs, and use no chance.
+- A throw is too late for the embraces of its own turn, and color crosses only one embrace in a turn. Uncle Om never passes color on.
+- A friend who meets several carriers of one throw at once takes it by the longest chain.
+- When one embrace leaves several marks, the newest throw's is on top.
+- After sweets, the last stop of the friend's walk is dropped.
+- An invitation has to lead one street away, to a place where the friend wasn't going next. They then rejoin their walk at the first stop that they can reach in time, or head for its end.
+- A preview supposes that the rivals wait. It's refused at the plan's first illegal move.
+- The highest score wins, and a tie is shared. If the shirt has no mark at noon, Uncle Om wins.
+- In every morning's posted walks, at least five friends meet him, and some legal throw reaches him through at least four.
+- The end of the input is the same as `quit`. Both exit with 0, and nothing is saved.

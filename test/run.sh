@@ -2,7 +2,25 @@
 # Plays the built program, $PROGRAM, in an empty folder.
 set -eu
 
-yes wait | head -n 10 | "$PROGRAM" > out
-grep -q 'turn 10 of 10' out
-grep -q 'The clock moves on to 12:00' out
-grep -q '^Final score: You 0, ' out
+# Plays a morning to its end, with each kind of command.
+play() {
+  for _ in 1 2 3 4 5 6 7 8 9 10; do
+    printf 'meetings\nhint\npreview throw gita, sweets dev\nshirt\nwait\n'
+  done | "$PROGRAM" "--morning=$1" > out
+  grep -q 'turn 10 of 10' out
+  grep -q '^Final score: You 0, ' out
+}
+
+for morning in $(seq 1 50) 0 -9223372036854775808 9223372036854775807; do
+  play "$morning"
+done
+
+# A line has no limit on its length, and a plan may be far longer than the game.
+{
+  head -c 10000000 /dev/zero | tr '\0' x
+  printf '\npreview wait'
+  yes ', wait' | head -n 1000000 | tr -d '\n'
+  printf '\nquit\n'
+} | "$PROGRAM" > out
+grep -q "That isn't a command" out
+grep -q "won't work at 12:00" out
