@@ -32,11 +32,11 @@ On a terminal it prints in color, unless `NO_COLOR` is set.
 - If nobody changes a walk, a throw leaves exactly the marks that were forecast for it, by the same chains and at the same times, whatever else is thrown. A later throw can still cover a mark and take its bonus.
 - No move changes where anyone has been, or which marks have landed, and no mark comes off as time passes.
 - No player approaches a friend within one street of Uncle Om, and no move changes his walk.
-- Sweets and invitations change only that friend's walk, and never make it longer than one street a turn.
+- Sweets and invitations change only that friend's walk, and nobody ever walks more than one street in a turn.
 - No player spends more than their supplies, the rivals choose only legal moves, and a refused move changes nothing.
 
 ## What's only tested or checked
 
 - That color passes at *every* meeting where it should, and by the longest chain, is tested against a plain model.
-- Which mark is on top, the scores, how well the rivals play, that legal moves are accepted, reading commands and all the printed text are tested. One test compares the chains that previews print with those that the ending prints.
+- Which places are one street apart, which mark is on top, the scores, how well the rivals play, that legal moves are accepted, reading commands and all the printed text are tested. One test compares the chains that previews print with those that the ending prints.
 - That a new morning's walks follow the streets is checked each time one is made.

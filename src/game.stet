@@ -13,6 +13,10 @@ pub table Supply | allowance: Int {
 pub type Move = throw(Friend) | sweets(Friend) | invite(Friend, Place) | wait
 
 pub fn Move.supply(self) -> Supply? {
+  claim (result == :powder) == (self is :throw(_))
+  claim (result == :sweets) == (self is :sweets(_))
+  claim (result == :invitations) == (self is :invite(_, _))
+
   match self {
     :throw(_) => :powder
     :sweets(_) => :sweets
@@ -23,6 +27,8 @@ pub fn Move.supply(self) -> Supply? {
 
 // Returns the friend whom the player has to run over to.
 pub fn Move.friend(self) -> Friend? {
+  claim if self is :throw(friend) | :sweets(friend) | :invite(friend, _) { result == friend }
+
   match self {
     :throw(friend) | :sweets(friend) | :invite(friend, _) => friend
     :wait => none
@@ -69,12 +75,11 @@ pub type Game {
   }
   // Nobody has spent more than everyone was given.
   claim every player: Player {
-    every supply: Supply { spent(@history, player, supply) <= supply.allowance }
+    every supply: Supply {
+      @history.count(played => played.player == player and played.move.supply() == supply)
+        <= supply.allowance
+    }
   }
-
-fn spent(history: [Played], player: Player, supply: Supply) -> Int {
-  history.count(played => played.player == player and played.move.supply() == supply)
-}
 
 pub fn Game.new(timetable: Timetable) -> Game {
   Game { timetable, now: 0, turn: :you, history: [] }
@@ -85,7 +90,8 @@ pub fn Game.is_over(self) -> Bool { @now == noon }
 pub fn Game.scene(self) -> Scene { @timetable.scenes[@now] }
 
 pub fn Game.left(self, player: Player, supply: Supply) -> Int {
-  supply.allowance - spent(@history, player, supply)
+  spent = @history.count(played => played.player == player and played.move.supply() == supply)
+  supply.allowance - spent
 }
 
 fn Game.is_busy(self, friend: Friend) -> Bool {
