@@ -67,16 +67,7 @@ pub proof fn earlier_marks_stay(scenes: [Scene], throw: Throw, time: Time, mark:
   decreases scenes.size
 
   last = scenes.size - 1
-  if time < last {
-    earlier_marks_stay(scenes[..last], throw, time, mark)
-    prove scenes[..last][..time + 1] == scenes[..time + 1]
-    prove trace(scenes, throw)
-        == trace(scenes[..last], throw).after_embraces(throw, scenes[last], last) by {
-      unfold trace(scenes, throw) 1
-    }
-  } else {
-    prove scenes[..time + 1] == scenes
-  }
+  if time < last { earlier_marks_stay(scenes[..last], throw, time, mark) }
 }
 
 // Only those who arrived wet pass the color on, so it crosses one embrace in each turn.

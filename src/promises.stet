@@ -18,7 +18,6 @@ pub proof fn marks_land_on_time(game: Game, time: Time, mark: Mark) {
 
   if mark.throw.time <= time {
     powder.earlier_marks_stay(game.timetable.scenes[..noon + 1], mark.throw, time, mark)
-    prove game.timetable.scenes[..noon + 1][..time + 1] == game.timetable.scenes[..time + 1]
   }
 }
 
