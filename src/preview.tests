@@ -1,7 +1,11 @@
+import random
 import ./ending
+import ./expected
 import ./rivals
 import ./samples { relay_after, wait_until }
+import ./session
 import ./setup
+import ./timetable { Scene }
 
 test "a throw's preview shows whom it reaches, its marks and the score" {
   expect report(relay_after([]), [:throw(:asha)]) == [
@@ -85,4 +89,168 @@ test "the ending prints each previewed chain, whatever is thrown afterward" (
   ended = printed_chains(ending.finale(game))
   expect ended.size == game.marks_until(noon).size
   for chain in previewed + coming { expect ended.has(chain) }
+}
+
+test "a later throw is traced on the walks that the plan has changed" {
+  // With Asha a turn late, Bilal no longer meets her at the Park.
+  lines = report(relay_after([]), [:sweets(:asha), :throw(:asha)])
+  expect lines.has("Asha's powder reaches no other friend.")
+  expect report(relay_after([]), [:wait, :throw(:asha)])
+    .has("Asha's powder reaches Bilal (Park 10:00), Chitra (Pond 10:30)")
+}
+
+test "every new mark is listed" {
+  expect report(relay_after([]), [:throw(:asha), :throw(:dev)]).last_items(5) == [
+    "New marks:",
+    "  top   pink   5  You > Dev (Bank 9:45) > shirt (Neem 10:00)",
+    "  top   pink   9  You > Asha (Pond 9:30) > Bilal (Park 10:00)",
+    "                  > Chitra (Pond 10:30) > shirt (Dome 11:15)",
+    "Score at noon: You 14 (+14), Meera 0, Kabir 0.",
+  ]
+}
+
+// A game that was played to its end, and where everyone stood as each time came.
+data Outcome { game: Game, seen: List<Scene>, shirt: Shirt }
+
+// Makes the plan's moves in your turns. Every other move is to wait.
+fn play_out(start: Game, plan: [Move]) -> Outcome {
+  var game = copy start, seen = copy start.timetable.scenes[..start.now + 1]
+  while not game.is_over() {
+    game.play(plan.get(game.now - start.now) else :wait)
+    game.play(:wait)
+    game.play(:wait)
+    seen.push(game.scene())
+  }
+
+  Outcome { game, seen, shirt: Shirt.at(game, game.now) }
+}
+
+// Words a plan's preview from what happens when it's played, and when it isn't.
+fn hindsight(start: Game, plan: [Move]) -> List<Text> {
+  without = play_out(start, [])
+  actual = play_out(start, plan)
+  var lines: List<Text> = ["Preview, if nobody makes any other move:"]
+  for turn, move in plan {
+    time = start.now + turn
+    lines.push("{clock(time)} {expected.deed(actual.seen[time], :you, move)}")
+  }
+
+  lines
+    + stops_that_differ(without, actual)
+    + friends_reached(start, plan, actual)
+    + marks_that_differ(without, actual)
+    + [scores_that_differ(without, actual)]
+}
+
+fn stops_that_differ(without: Outcome, actual: Outcome) -> List<Text> {
+  var lines = List<Text>()
+  for friend in Friend.all {
+    var stops = List<Text>()
+    for time, scene in actual.seen {
+      place = scene.place_of(friend)
+      if place != without.seen[time].place_of(friend) { stops.push("{place.title} {clock(time)}") }
+    }
+
+    if not stops.is_empty() { lines.push("{friend.title}'s new stops: {stops.join(", ")}") }
+  }
+
+  lines
+}
+
+fn friends_reached(start: Game, plan: [Move], actual: Outcome) -> List<Text> {
+  var lines = List<Text>()
+  for turn, move in plan {
+    :throw(friend) = move else continue
+    trail = powder.trace(actual.seen, powder.Throw { player: :you, friend, time: start.now + turn })
+    links = trail.chains.map(chain => chain[chain.size - 1]).filter(link => link.friend != friend)
+    stops = links.map(link => expected.stop(actual.seen, link)).join(", ")
+    reached = if links.is_empty() { "no other friend." } else { stops }
+    lines.push("{friend.title}'s powder reaches {reached}")
+  }
+
+  lines
+}
+
+fn marks_that_differ(without: Outcome, actual: Outcome) -> List<Text> {
+  lines = marks_only_in(actual, without, "New marks:")
+    + marks_only_in(without, actual, "Marks that no longer land:")
+  if lines.is_empty() { ["That changes nothing on the shirt."] } else { lines }
+}
+
+fn marks_only_in(outcome: Outcome, other: Outcome, heading: Str) -> List<Text> {
+  var lines = outcome.shirt.marks
+    .filter(mark => not other.shirt.marks.has(mark))
+    .map(mark => expected.mark(outcome.seen, outcome.shirt, mark))
+  if not lines.is_empty() { lines.insert(0, heading) }
+  lines
+}
+
+fn scores_that_differ(without: Outcome, actual: Outcome) -> Text {
+  var scores = List<Text>()
+  for player in Player.all {
+    (before, after) = (without.shirt.score(player), actual.shirt.score(player))
+    var score = "{player.title} {after}"
+    if after > before { score.add(" (+{after - before})") }
+    if after < before { score.add(" (-{before - after})") }
+    scores.push(score)
+  }
+
+  "Score at noon: {scores.join(", ")}."
+}
+
+// Types a preview, and returns the reply without its prompt.
+fn typed_preview(start: Game, plan: [Move]) -> Text {
+  var game = copy start
+  reply =
+    session.respond(edit game, "preview {plan.map(move => commands.spelling(move)).join(", ")}")
+  expected.unwrapped(reply.lines[..reply.lines.size - 1])
+}
+
+// Draws a game and a legal plan, checks the plan's preview, and returns that.
+fn check_drawn_plan(seed: Int) -> Text {
+  var rng = random.new(seed)
+  turns = rng.below(min(1 + rng.below(2 * noon), noon))  // Early turns have more at stake.
+  start = samples.draw_game(edit rng, turns)
+  var ahead = copy start, plan = List<Move>()
+  for _ in 0..=rng.below(noon - turns) {
+    plan.push(samples.draw_move(edit rng, ahead))
+    ahead.play(plan[plan.size - 1])
+    wait_until(edit ahead, turns + plan.size)
+  }
+
+  printed = typed_preview(start, plan)
+  expect printed == expected.unwrapped(hindsight(start, plan))
+  printed
+}
+
+test "all of a plan's preview is what happens when it's played" (seed: Int) {
+  _ = check_drawn_plan(seed)
+}
+
+test "the drawn plans reach every part of a preview" {
+  var previews = List<Text>()
+  for seed in 0..40 { previews.push(check_drawn_plan(seed)) }
+  parts = [
+    "new stops", "no other friend", "New marks", "no longer land", "changes nothing", "under",
+  ]
+  for part in parts { expect previews.any(text => text.contains(part)) }
+  for part in ["powder reaches", "new stops", "> shirt"] {
+    expect previews.any(text => text.count(part) >= 3)
+  }
+}
+
+test "with no plan, it lists just the marks that go on to land" (seed: Int) {
+  var rng = random.new(seed)
+  start = samples.draw_game(edit rng, rng.below(noon))
+  actual = play_out(start, [])
+  landed = Shirt.at(start, start.now).marks
+  coming = actual.shirt.marks
+    .filter(mark => not landed.has(mark))
+    .map(mark => expected.mark(actual.seen, actual.shirt, mark))
+  expect typed_preview(start, [])
+    == if coming.is_empty() {
+      "No color is on its way to the shirt."
+    } else {
+      "These marks will land if nobody changes a walk: {coming.join(" ")}"
+    }
 }

@@ -1,6 +1,8 @@
-// A hand-made morning for the tests.
-import ./game { Game, Move }
-import ./people { friend_count }
+// A hand-made morning for the tests, and ways to play drawn games.
+import random { Rng }
+import ./game { Game, Move, Supply }
+import ./people { Friend, friend_count }
+import ./setup
 import ./timetable { Scene, Scenes, Timetable, noon }
 import ./town { Place }
 
@@ -38,4 +40,30 @@ pub fn relay_after(moves: [Move]) -> Game {
 // Has everyone wait until that time.
 pub fn wait_until(edit game: Game, time: Int) {
   while game.now < time { game.play(:wait) }
+}
+
+pub fn every_move() -> List<Move> {
+  var moves: List<Move> = [:wait]
+  for friend in Friend.all {
+    moves.push(:throw(friend))
+    moves.push(:sweets(friend))
+    for place in Place.all { moves.push(:invite(friend, place)) }
+  }
+
+  moves
+}
+
+// Draws a legal move. It draws the kind first, or most moves would be invitations.
+pub fn draw_move(edit rng: Rng, game: Game) -> Move {
+  supplies: List<Supply?> = [none, :powder, :powder, :sweets, :invitations]
+  supply = supplies[rng.below(supplies.size)]
+  legal = every_move().filter(move => move.supply() == supply and game.refusal(move) is none)
+  rng.choice(legal) else :wait
+}
+
+// Draws a morning, and a legal move for each player in its first turns.
+pub fn draw_game(edit rng: Rng, turns: Int) -> Game {
+  var game = Game(setup.morning(rng.below(9999)))
+  while game.now < turns { game.play(draw_move(edit rng, game)) }
+  game
 }
