@@ -1,3 +1,5 @@
+import random
+import ./expected
 import ./samples { relay_after, wait_until }
 
 const expected_ending: Str = embed "../test/ending.txt"
@@ -27,4 +29,28 @@ test "each way to end has its verdict" {
   expect verdict([:you]).starts_with("You win!")
   expect verdict([:kabir]).starts_with("Kabir wins!")
   expect verdict([:you, :meera]).starts_with("You and Meera share the win")
+}
+
+test "the ending shows every mark, the scores and the winners" (seed: Int) {
+  var rng = random.new(seed)
+  game = samples.draw_game(edit rng, noon)
+  shirt = Shirt.at(game, noon)
+  lines = finale(game)
+  (you, meera, kabir) = (shirt.score(:you), shirt.score(:meera), shirt.score(:kabir))
+  rest: List<Text> = [
+    "Final score: You {you}, Meera {meera}, Kabir {kabir}.",
+    verdict(shirt.winners()),
+    "Happy Holi!",
+  ]
+  expect expected.unwrapped(lines[2..])
+    == expected.unwrapped(expected.shirt_report(game.timetable.scenes, shirt) + rest)
+  expect lines.join("\n").contains(expected.picture(shirt).join("\n"))
+}
+
+test "the ending names everyone who shares the win" {
+  var game = relay_after([:wait, :wait, :throw(:dev)])
+  wait_until(edit game, 4)
+  game.play(:throw(:chitra))
+  wait_until(edit game, noon)
+  expect finale(game).any(line => line.starts_with("You and Kabir share the win"))
 }

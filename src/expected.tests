@@ -1,7 +1,7 @@
 // The words that the tests expect the game to print. This shares no code with the modules that
 // print, so that a slip in one of those shows.
 import ./game { Move }
-import ./people { Player }
+import ./people { Friend, Player }
 import ./powder { Link, Mark }
 import ./shirt { Shirt }
 import ./timetable { Scene, clock }
@@ -31,4 +31,34 @@ pub fn mark(scenes: [Scene], shirt: Shirt, mark: Mark) -> Text {
   chain = mark.chain.map(link => stop(scenes, link)).join(" > ")
   landing = "shirt ({scenes[mark.time].uncle.title} {clock(mark.time)})"
   "{layer} {player.color} {shirt.points(mark)} {player.title} > {chain} > {landing}"
+}
+
+// The letters a to h show a patch's top mark. Capitals show the one below it, if there is one.
+const template: Str = embed "shirt.txt"
+
+fn patch(shirt: Shirt, friend: Friend) -> List<Mark> {
+  shirt.marks.filter(mark => mark.chain[mark.chain.size - 1].friend == friend).reversed()
+}
+
+pub fn picture(shirt: Shirt) -> List<Text> {
+  var drawn: Text = template
+  for friend in Friend.all {
+    inks = patch(shirt, friend).map(mark => Char(mark.throw.player.ink))
+    top = inks.first() else ' '
+    letter = friend.name.first_bytes(1)
+    drawn = drawn.replace(letter, "{top}").replace(letter.upper_ascii(), "{inks.get(1) else top}")
+  }
+
+  drawn.lines().map(line => "{line}") + ["           @ pink   # green   % blue"]
+}
+
+pub fn shirt_report(scenes: [Scene], shirt: Shirt) -> List<Text> {
+  var lines = List<Text>()
+  if shirt.marks.is_empty() { lines.push("The shirt is spotless.") }
+  for friend in Friend.all.filter(friend => not patch(shirt, friend).is_empty()) {
+    lines.push("On the {friend.patch}:")
+    lines += patch(shirt, friend).map(layer => mark(scenes, shirt, layer))
+  }
+
+  lines + picture(shirt)
 }

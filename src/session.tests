@@ -1,5 +1,8 @@
+import random
+import ./expected
 import ./samples { relay_after }
 import ./setup
+import ./shirt { Shirt }
 
 test "a move is followed by the rivals', and then by the next turn" {
   var game = relay_after([])
@@ -40,4 +43,23 @@ test "every line of a game fits in 80 columns" {
   }
 
   expect lines.filter(line => line.size > 80) == []
+}
+
+test "the shirt command shows a mark from the time that it lands" {
+  var game = relay_after([:throw(:asha)])
+  samples.wait_until(edit game, 6)
+  expect respond(edit game, "shirt").lines[0] == "The shirt is spotless."
+  samples.wait_until(edit game, 7)
+  expect respond(edit game, "shirt").lines[0] == "On the right shoulder:"
+}
+
+test "the shirt command shows the shirt as it is now" (seed: Int) {
+  var rng = random.new(seed), game = samples.draw_game(edit rng, 0)
+  while not game.is_over() {
+    // These are only the scenes that have happened, so no later mark can be expected.
+    wanted = expected.shirt_report(game.timetable.scenes[..game.now + 1], Shirt.at(game, game.now))
+    expect expected.unwrapped(respond(edit game, "shirt").lines)
+      == expected.unwrapped(wanted + ["Your move?"])
+    for _ in 0..3 { game.play(samples.draw_move(edit rng, game)) }
+  }
 }
