@@ -4,13 +4,32 @@ import ./game { is_in_sight }
 import ./people { Friend, friend_count }
 import ./powder { Throw }
 import ./timetable { Scene, Scenes, Timetable, noon }
-import ./town { Place }
+import ./town { Place, distance }
 
 pub fn morning(number: Int) -> Timetable {
+  // At least five friends meet the uncle.
+  claim Friend.all.count(friend => meets_uncle(result.scenes, friend)) >= 5
+  claim offers_long_chain(result.scenes)
+
   var rng = random.new(number)
   loop {
     scenes = random_walks(edit rng)
     if is_lively(scenes) { return Timetable(scenes) }
+  }
+}
+
+spec fn meets_uncle(scenes: Scenes, friend: Friend) -> Bool {
+  any time in 0..=noon { scenes[time].friends[Int(friend)] == scenes[time].uncle }
+}
+
+// Some throw, made out of the uncle's sight, reaches him through at least four friends.
+spec fn offers_long_chain(scenes: Scenes) -> Bool {
+  any throw: Throw {
+    scene = scenes[throw.time]
+    throw.player == :you
+      and throw.time < noon
+      and distance(scene.friends[Int(throw.friend)], scene.uncle) > 1
+      and powder.trace(scenes, throw).marks.any(mark => mark.chain.size >= 4)
   }
 }
 
@@ -21,6 +40,8 @@ fn is_lively(scenes: Scenes) -> Bool {
 }
 
 fn has_long_chain(scenes: Scenes) -> Bool {
+  claim if result { offers_long_chain(scenes) }
+
   for time in 0..noon {
     for friend in Friend.all.filter(friend => not is_in_sight(scenes[time], friend)) {
       trail = powder.trace(scenes, Throw { player: :you, friend, time })
