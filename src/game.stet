@@ -58,6 +58,9 @@ pub type Game {
   pub readonly history: List<Played>,
 }
   claim every played in @history { played.time <= @now }
+  // In each turn you, Meera and Kabir have made one move each, in that order, and none after noon.
+  claim @history.size == 3 * @now + Int(@turn) and @history.size <= 3 * noon
+  claim every at, played in @history { 3 * played.time + Int(played.player) == at }
   // No player has been within one street of the uncle.
   claim every played in @history {
     scene = @timetable.scenes[played.time]
@@ -82,6 +85,8 @@ pub type Game {
   }
 
 pub fn Game.new(timetable: Timetable) -> Game {
+  claim result.history.is_empty() and result.timetable.scenes == timetable.scenes
+
   Game { timetable, now: 0, turn: :you, history: [] }
 }
 
@@ -98,8 +103,37 @@ fn Game.is_busy(self, friend: Friend) -> Bool {
   @history.any(played => played.time == @now and played.move.friend() == friend)
 }
 
+// The rules for a move, with their numbers written out, so that a slip in `Supply` shows too.
+pub spec fn Game.allows(self, move: Move) -> Bool {
+  if @now >= 10 { return false }
+
+  match move {
+    :wait => true
+    :throw(friend) => @can_approach(friend)
+      and @history.count(played => played.player == @turn and played.move is :throw(_)) < 3
+    :sweets(friend) => @can_approach(friend)
+      and @history.count(played => played.player == @turn and played.move is :sweets(_)) < 2
+    :invite(friend, place) => @can_approach(friend)
+      and @history.count(played => played.player == @turn and played.move is :invite(_, _)) < 2
+      and distance(@timetable.scenes[@now].friends[Int(friend)], place) == 1
+      and @timetable.scenes[@now + 1].friends[Int(friend)] != place
+  }
+}
+
+// The friend is two streets or more from the uncle, and nobody has approached them this turn.
+spec fn Game.can_approach(self, friend: Friend) -> Bool {
+  scene = @timetable.scenes[@now]
+  distance(scene.friends[Int(friend)], scene.uncle) >= 2 and every played in @history {
+    if played.time == @now and played.move is :throw(other) | :sweets(other) | :invite(other, _) {
+      other != friend
+    }
+  }
+}
+
 // Says why the player whose turn it is may not make the move, or returns none if they may.
 pub fn Game.refusal(self, move: Move) -> Refusal? {
+  claim (result is none) == @allows(move)
+
   if @is_over() { return :game_over }
   if move.supply() is some(supply) and @left(@turn, supply) == 0 { return :used_up(supply) }
 
@@ -116,6 +150,7 @@ pub fn Game.refusal(self, move: Move) -> Refusal? {
 
 // Makes a move for the player whose turn it is. After the last player's, the clock moves on.
 pub fn Game.play(edit self, move: Move) {
+  claim succeeds == (old self).allows(move)
   claim fails == ((old self).refusal(move) is not none)
   claim if fails { identical(self, old self) }
   claim if succeeds {
