@@ -1,7 +1,7 @@
 // The contest's rules: whose turn it is, which moves they may make, and what's on the shirt.
 import ./people { Friend, Player }
 import ./powder { Mark, Throw, Trail, is_true_mark }
-import ./timetable { Scene, Time, Timetable, noon, only_reroutes }
+import ./timetable { Scene, Time, Timetable, is_delayed, is_diverted, noon, only_reroutes }
 import ./town { Place, distance }
 
 pub table Supply | allowance: Int {
@@ -162,6 +162,14 @@ pub fn Game.play(edit self, move: Move) {
     :throw(_) | :wait => @timetable.scenes == old @timetable.scenes
     :sweets(friend) | :invite(friend, _) =>
       only_reroutes(old @timetable.scenes, @timetable.scenes, friend, old @now)
+  }
+
+  claim if succeeds and move is :sweets(friend) {
+    is_delayed(old @timetable.scenes, @timetable.scenes, friend, old @now)
+  }
+
+  claim if succeeds and move is :invite(friend, place) {
+    is_diverted(old @timetable.scenes, @timetable.scenes, friend, old @now, place)
   }
 
   if @refusal(move) is some(reason) { fail reason }

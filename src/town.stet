@@ -25,6 +25,10 @@ pub fn distance(from: Place, to: Place) -> Int {
   (from.column - to.column).abs() + (from.row - to.row).abs()
 }
 
+pub proof fn no_way_is_shorter(from: Place, by_way_of: Place, to: Place) {
+  claim distance(from, to) <= distance(from, by_way_of) + distance(by_way_of, to)
+}
+
 // Lists the places that are one street away.
 pub fn Place.neighbors(self) -> List<Place> {
   Place.all.filter(other => distance(self, other) == 1)
