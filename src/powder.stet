@@ -1,7 +1,10 @@
 // Follows one throw of powder from embrace to embrace. Each throw is traced by itself, so that no
 // later throw can change where it goes.
+part spreading
+
 import ./people { Friend, Player }
 import ./timetable { Scene, Time, noon }
+import ./town { Place }
 
 // Powder can rub off a friend in this many turns after they get it. Then it's dry.
 pub const wet_turns = 3
@@ -72,16 +75,83 @@ pub proof fn earlier_marks_stay(scenes: [Scene], throw: Throw, time: Time, mark:
 
 // Only those who arrived wet pass the color on, so it crosses one embrace in each turn.
 fn Trail.after_embraces(self, throw: Throw, scene: Scene, time: Time) -> Trail {
+  proved require every chain in @chains { last_link(chain).time < time }
+  proved require every mark in @marks { mark.time < time }
+  claim @chains.is_prefix_of(result.chains) and @marks.is_prefix_of(result.marks)
+  claim every chain in result.chains { @chains.has(chain) or last_link(chain).time == time }
+  claim every giver in @chains {
+    every taker: Friend {
+      if is_wet_at(giver, scene, time, scene.friends[Int(taker)]) {
+        has_colored(result.chains, taker, time, giver.size)
+      }
+    }
+  }
+
+  claim every giver in @chains {
+    if has_no_repeat(self) and is_wet_at(giver, scene, time, scene.uncle) {
+      any mark in result.marks { mark.chain == giver and mark.time <= time }
+    }
+  }
+
+  claim if has_no_repeat(self) { has_no_repeat(result) }
+  claim if grows_from_its_own(@chains) { grows_from_its_own(result.chains) }
+
   wet = @chains.filter(chain => is_wet(carrier(chain), time))
-  chains = Friend.all
+  prove if has_one_chain_each(@chains) { has_one_chain_each(wet) }
+  prove every chain in wet { @chains.has(chain) }
+  chains = @new_chains(wet, scene, time)
+  marks = @new_marks(wet, throw, scene, time)
+  prove if has_no_repeat(self) { has_one_chain_each(@chains + chains) }
+  prove if has_no_repeat(self) { has_one_mark_each(@marks + marks) }
+  prove every chain in chains { extends_one_of(@chains, chain) }
+  prove every giver in @chains {
+    if has_no_repeat(self) and @has_mark_by(last_link(giver).friend) {
+      any mark in @marks { mark.chain == giver }
+    }
+  }
+
+  Trail { chains: @chains + chains, marks: @marks + marks }
+}
+
+fn Trail.new_chains(self, wet: [Chain], scene: Scene, time: Time) -> List<Chain> {
+  claim has_one_chain_each(result)
+  claim every chain in result {
+    last_link(chain).time == time
+      and not @has_reached(last_link(chain).friend)
+      and extends_one_of(wet, chain)
+  }
+
+  claim every giver in wet {
+    every taker: Friend {
+      if scene.place_of(last_link(giver).friend) == scene.place_of(taker)
+          and not @has_reached(taker) {
+        any chain in result { last_link(chain).friend == taker and chain.size > giver.size }
+      }
+    }
+  }
+
+  Friend.all
     .filter(friend => not @has_reached(friend))
     .filter_map(friend => chain_to(Link { friend, time }, wet, scene))
-  marks = wet
+}
+
+fn Trail.new_marks(self, wet: [Chain], throw: Throw, scene: Scene, time: Time) -> List<Mark> {
+  claim if has_one_chain_each(wet) { has_one_mark_each(result) }
+  claim every mark in result {
+    wet.has(mark.chain) and not @has_mark_by(last_link(mark.chain).friend)
+  }
+
+  claim every giver in wet {
+    friend = last_link(giver).friend
+    if scene.place_of(friend) == scene.uncle and not @has_mark_by(friend) {
+      any mark in result { mark.chain == giver and mark.time == time }
+    }
+  }
+
+  wet
     .filter(chain => scene.place_of(carrier(chain).friend) == scene.uncle)
     .filter(chain => not @has_mark_by(carrier(chain).friend))
     .map(chain => Mark { throw, chain, time })
-
-  Trail { chains: @chains + chains, marks: @marks + marks }
 }
 
 pub fn is_wet(link: Link, time: Time) -> Bool { link.time < time <= link.time + wet_turns }
@@ -96,6 +166,13 @@ fn Trail.has_mark_by(self, friend: Friend) -> Bool {
 
 // Adds the link to the longest of the wet chains whose carriers are with that friend.
 fn chain_to(link: Link, wet: [Chain], scene: Scene) -> Chain? {
+  claim if result is some(chain) { last_link(chain) == link and extends_one_of(wet, chain) }
+  claim every giver in wet {
+    if scene.place_of(last_link(giver).friend) == scene.place_of(link.friend) {
+      result is some(chain) and chain.size > giver.size
+    }
+  }
+
   place = scene.place_of(link.friend)
   nearby = wet.filter(chain => scene.place_of(carrier(chain).friend) == place)
   longest = try nearby.max_by(chain => chain.size)
