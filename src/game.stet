@@ -1,6 +1,6 @@
 // The contest's rules: whose turn it is, which moves they may make, and what's on the shirt.
 import ./people { Friend, Player }
-import ./powder { Mark, Throw, Trail, is_true_mark }
+import ./powder { Mark, Throw, Trail, is_true_mark, last_link }
 import ./timetable { Scene, Time, Timetable, is_delayed, is_diverted, noon, only_reroutes }
 import ./town { Place, distance }
 
@@ -195,8 +195,28 @@ pub spec fn Game.has_made(self, throw: Throw) -> Bool {
   @history.has(Played { player: throw.player, time: throw.time, move: :throw(throw.friend) })
 }
 
+// Within a turn, the players throw in their order.
+pub spec fn is_older(throw: Throw, other: Throw) -> Bool {
+  throw.time < other.time or (throw.time == other.time and Int(throw.player) < Int(other.player))
+}
+
+// The marks on each patch come from different throws, oldest first.
+pub spec fn is_oldest_first(marks: [Mark]) -> Bool {
+  every j in 0..marks.size {
+    every i in 0..j {
+      if last_link(marks[i].chain).friend == last_link(marks[j].chain).friend {
+        is_older(marks[i].throw, marks[j].throw)
+      }
+    }
+  }
+}
+
 // Lists the throws that were made by that time, oldest first.
 pub fn Game.throws_until(self, time: Time) -> List<Throw> {
+  claim every j in 0..result.size {
+    every i in 0..j { is_older(result[i], result[j]) }
+  }
+
   @history.filter_map(played => {
     :throw(friend) = played.move else return none
     if played.time <= time {
@@ -209,6 +229,10 @@ pub fn Game.throws_until(self, time: Time) -> List<Throw> {
 
 // Follows a throw up to that time. The scenes after it aren't even passed in.
 pub fn Game.trail_until(self, throw: Throw, time: Time) -> Trail {
+  require throw.time <= time
+  claim powder.has_one_mark_each(result.marks)
+
+  proof powder.nothing_repeats(@timetable.scenes[..time + 1], throw)
   powder.trace(@timetable.scenes[..time + 1], throw)
 }
 
@@ -227,5 +251,32 @@ pub fn Game.marks_until(self, time: Time) -> List<Mark> {
         and powder.trace(@timetable.scenes[..time + 1], mark.throw).marks.has(mark))
   }
 
-  @throws_until(time).flat_map(throw => @trail_until(throw, time).marks)
+  claim is_oldest_first(result)
+
+  // The lemmas in promises.stet need to know that these calls were made.
+  claim every throw: Throw {
+    if @has_made(throw) and throw.time <= time {
+      powder.trace(@timetable.scenes[..time + 1], throw) returns _
+    }
+  }
+
+  var marks = List<Mark>()
+  throws = @throws_until(time)
+  for at, throw in throws {
+    invariant is_oldest_first(marks)
+    invariant every done in throws[..at] {
+      powder.trace(@timetable.scenes[..time + 1], done) returns _
+    }
+
+    invariant every mark in marks { throws[..at].has(mark.throw) }
+    invariant every mark: Mark {
+      marks.has(mark)
+        == (throws[..at].has(mark.throw)
+          and powder.trace(@timetable.scenes[..time + 1], mark.throw).marks.has(mark))
+    }
+
+    marks += @trail_until(throw, time).marks
+  }
+
+  marks
 }

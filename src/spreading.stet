@@ -63,7 +63,7 @@ spec fn has_one_chain_each(chains: [Chain]) -> Bool {
   }
 }
 
-spec fn has_one_mark_each(marks: [Mark]) -> Bool {
+pub spec fn has_one_mark_each(marks: [Mark]) -> Bool {
   every i in 0..marks.size {
     every j in 0..i {
       last_link(marks[i].chain).friend != last_link(marks[j].chain).friend
@@ -93,4 +93,4 @@ spec fn has_colored(chains: [Chain], friend: Friend, time: Int, size: Int) -> Bo
   }
 }
 
-spec fn last_link(chain: Chain) -> Link { chain[chain.size - 1] }
+pub spec fn last_link(chain: Chain) -> Link { chain[chain.size - 1] }
