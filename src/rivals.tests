@@ -1,3 +1,4 @@
+import random
 import ./samples { relay_after, wait_until }
 import ./setup
 
@@ -34,4 +35,12 @@ test "the computer can play every seat to the end" {
   var game = Game(setup.morning(each(1..=5)))
   while not game.is_over() { game.play(choose(game)) }
   expect game.history.size == 30 and not game.marks_until(noon).is_empty()
+}
+
+test "a rival weighs every legal move" (seed: Int) {
+  var rng = random.new(seed), game = samples.draw_game(edit rng, 0)
+  while not game.is_over() {
+    expect legal_moves(game) == samples.every_move().filter(move => game.refusal(move) is none)
+    game.play(samples.draw_move(edit rng, game))
+  }
 }

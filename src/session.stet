@@ -2,7 +2,7 @@
 import ./board
 import ./commands
 import ./ending
-import ./game { Game, Move }
+import ./game { Game, Move, Played }
 import ./people { uncle }
 import ./preview
 import ./prose { labeled, paragraph }
@@ -25,7 +25,23 @@ pub fn greeting(game: Game, morning: Int) -> List<Text> {
   lines
 }
 
+// You made that move, each rival made one, and it's your turn again.
+spec fn took_one_turn(before: Game, after: Game, move: Move) -> Bool {
+  (before.history + [Played { player: :you, time: before.now, move }]).is_prefix_of(after.history)
+    and after.now == before.now + 1
+    and after.turn == :you
+}
+
 pub fn respond(edit game: Game, line: Str) -> Reply {
+  require game.turn == :you
+
+  // A legal move takes one turn, and any other line leaves the game as it was.
+  claim if commands.parse(line) returns :play(move) and (old game).allows(move) {
+    took_one_turn(old game, game, move) and result.is_last == game.is_over()
+  } else {
+    identical(game, old game)
+  }
+
   command = commands.parse(line) catch mistake { return asking_again([mistake.message]) }
   match command {
     :play(move) => take_turn(edit game, move)
@@ -58,9 +74,20 @@ fn hint(game: Game) -> List<Text> {
 
 // Makes the player's move and then the rivals', which brings the next quarter of an hour.
 fn take_turn(edit game: Game, move: Move) -> Reply {
+  require game.turn == :you
+  claim if (old game).allows(move) {
+    took_one_turn(old game, game, move) and result.is_last == game.is_over()
+  } else {
+    identical(game, old game)
+  }
+
   earlier_moves = game.history.size
   game.play(move) catch refusal { return asking_again(paragraph(story.excuse(game, refusal))) }
+  spec with_yours = game.history
   while game.turn != :you {
+    invariant with_yours.is_prefix_of(game.history)
+    invariant game.now == old game.now + if game.turn == :you { 1 } else { 0 }
+
     game.play(rivals.choose(game)) catch _ { panic("a rival only chooses legal moves") }
   }
 
