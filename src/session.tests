@@ -63,3 +63,34 @@ test "the shirt command shows the shirt as it is now" (seed: Int) {
     for _ in 0..3 { game.play(samples.draw_move(edit rng, game)) }
   }
 }
+
+test "a turn's reply tells the three moves, the embraces and what comes next" (seed: Int) {
+  var rng = random.new(seed), game = samples.draw_game(edit rng, 0)
+  while not game.is_over() {
+    var after = copy game, wanted = List<Text>()
+    yours = samples.draw_move(edit rng, game)
+    for player in people.Player.all {
+      move = if player is :you { yours } else { rivals.choose(after) }
+      wanted.push(expected.deed(game.scene(), player, move))
+      after.play(move)
+    }
+
+    wanted.push("The clock moves on to {clock(after.now)}.")
+    wanted += story.embraces(after, after.now)
+    wanted += if after.is_over() { ending.finale(after) } else { board.overview(after) + [prompt] }
+
+    reply = respond(edit game, commands.spelling(yours))
+    expect game.history == after.history
+    expect expected.unwrapped(reply.lines) == expected.unwrapped(wanted)
+  }
+}
+
+test "each command that takes no turn gives its own page" {
+  var game = relay_after([:wait, :wait, :wait])
+  expect respond(edit game, "look").lines == board.overview(game) + [prompt]
+  expect respond(edit game, "meetings").lines == board.meetings(game) + [prompt]
+  expect respond(edit game, "help").lines[0] == "THE RULES"
+  expect respond(edit game, "hint").lines[1..] == respond(edit game, "preview throw asha").lines
+  expect respond(edit game, "throw esha").lines
+    == ["Esha is too near Uncle Om, who would see you coming.", prompt]
+}
