@@ -1,3 +1,5 @@
+import random
+import ./expected
 import ./samples
 
 test "the map shows who is where" {
@@ -54,4 +56,128 @@ test "the meetings to come are listed by time" {
     "         [Dome: Chitra, UNCLE OM]",
     "  11:30  [Kiln: Esha, Farid, Gita, Hari]",
   ]
+}
+
+// Draws a legal game, and checks it at the start of each turn.
+fn at_each_turn(seed: Int, check_turn: fn(Game)) {
+  var rng = random.new(seed), game = samples.draw_game(edit rng, 0)
+  while not game.is_over() {
+    check_turn(game)
+    for _ in 0..3 { game.play(samples.draw_move(edit rng, game)) }
+  }
+}
+
+// Lists who is at the place, with the uncle last.
+fn names_at(scene: Scene, place: Place) -> List<Text> {
+  var names = List<Text>()
+  for friend in Friend.all {
+    if scene.friends[Int(friend)] == place { names.push(friend.title) }
+  }
+
+  if scene.uncle == place { names.push("UNCLE OM") }
+  names
+}
+
+test "the overview's map and walks show where everyone is and will be" (seed: Int) {
+  at_each_turn(seed, game => {
+    lines = overview(game)
+    expect lines[0].starts_with("== {clock(game.now)}, turn {game.now + 1} of 10 =")
+
+    cells = lines[1..6].join(" ").replace("-", "").replace("|", "")
+    expect expected.unwrapped([cells])
+      == Place.all
+        .map(place => {
+          letters = names_at(game.scene(), place).map(name => name.first_bytes(1)).join("")
+          if letters.is_empty() { "{place.title}" } else { "{place.title}:{letters}" }
+        })
+        .join(" ")
+
+    for row in 0..9 {
+      var wanted: Text = Friend.all.get(row)?.title else "Uncle Om"
+      for scene in game.timetable.scenes[game.now..] {
+        place = if row < 8 { scene.friends[row] } else { scene.uncle }
+        wanted.add(" {place.title}")
+        if names_at(scene, place).size > 1 {
+          wanted.add(if place == scene.uncle { "!" } else { "*" })
+        }
+      }
+
+      expect expected.unwrapped([lines[8 + row]]) == wanted
+    }
+  })
+}
+
+// Finds the last time that the friend can pass the player's color on, if that's still to come.
+fn wet_until(game: Game, player: Player, friend: Friend) -> Int? {
+  var until = 0
+  for throw in game.throws_until(noon).filter(throw => throw.player == player) {
+    for chain in powder.trace(game.timetable.scenes, throw).chains {
+      link = chain[chain.size - 1]
+      if link.friend == friend and link.time <= game.now { until = max(until, link.time + 3) }
+    }
+  }
+
+  if until > game.now { min(until, noon) } else { none }
+}
+
+test "the overview gives the supplies, the scores, and who is wet or out of reach" (seed: Int) {
+  at_each_turn(seed, game => {
+    var wanted = List<Text>()
+    for player in Player.all {
+      moves = game.history.filter(played => played.player == player).map(played => played.move)
+      wanted.push("{player.title} ({player.color})")
+      wanted.push("powder {3 - moves.count(move => move is :throw(_))}")
+      wanted.push("sweets {2 - moves.count(move => move is :sweets(_))}")
+      wanted.push("invitations {2 - moves.count(move => move is :invite(_, _))}")
+      wanted.push("score {Shirt.at(game, game.now).score(player)},")
+      wanted.push("heading for {Shirt.at(game, noon).score(player)}")
+    }
+
+    for player in Player.all {
+      wet = Friend.all.filter_map(
+        friend => "{friend.title} until {clock(try wet_until(game, player, friend))}"
+      )
+      if not wet.is_empty() { wanted.push("Wet with {player.color}: {wet.join(", ")}") }
+    }
+
+    scene = game.scene()
+    near = Friend.all
+      .filter(friend => town.distance(scene.place_of(friend), scene.uncle) < 2)
+      .map(friend => "{friend.title}")
+    if not near.is_empty() {
+      wanted.push("Too near Uncle Om to approach: {listing(near)}")
+    }
+
+    expect expected.unwrapped(overview(game)[18..]) == expected.unwrapped(wanted)
+  })
+}
+
+test "every meeting to come is listed, and no other" (seed: Int) {
+  at_each_turn(seed, game => {
+    var wanted = List<Text>()
+    for time, scene in game.timetable.scenes {
+      places = Place.all.filter(place => names_at(scene, place).size > 1)
+      if time <= game.now or places.is_empty() { continue }
+      wanted.push(clock(time))
+      wanted += places.map(place => "[{place.title}: {names_at(scene, place).join(", ")}]")
+    }
+
+    if wanted.is_empty() { wanted.push("Nobody else will meet, unless a walk changes.") }
+    expect expected.unwrapped(meetings(game)) == wanted.join(" ")
+  })
+}
+
+// Finds a place on the drawn map, where a street is two lines down or sixteen columns across.
+fn drawn_at(place: Place) -> (Int, Int) {
+  for row, line in town_map(Scene { friends: [:ghat; 8], uncle: :ghat }) {
+    if line.find_bytes(place.title) is some(column) { return (row / 2, column / 16) }
+  }
+
+  panic("every place is drawn")
+}
+
+test "places are as many streets apart as the map shows" {
+  (from, to) = (each(Place.all), each(Place.all))
+  (start, end) = (drawn_at(from), drawn_at(to))
+  expect town.distance(from, to) == (start.0 - end.0).abs() + (start.1 - end.1).abs()
 }
