@@ -206,18 +206,27 @@ fn typed_preview(start: Game, plan: [Move]) -> Text {
   expected.unwrapped(reply.lines[..reply.lines.size - 1])
 }
 
+// Draws a legal move for each of your next turns, and plays it while the rivals wait.
+fn draw_plan(edit rng: random.Rng, edit game: Game, turns: Int) -> List<Move> {
+  var plan = List<Move>()
+  for _ in 0..turns {
+    move = samples.draw_move(edit rng, game)
+    plan.push(move)
+    game.play(move)
+    wait_until(edit game, game.now + 1)
+  }
+
+  plan
+}
+
 // Draws a game and a legal plan, checks the plan's preview, and returns that.
 fn check_drawn_plan(seed: Int) -> Text {
   var rng = random.new(seed)
   turns = rng.below(min(1 + rng.below(2 * noon), noon))  // Early turns have more at stake.
   start = samples.draw_game(edit rng, turns)
-  var ahead = copy start, plan = List<Move>()
-  for _ in 0..=rng.below(noon - turns) {
-    plan.push(samples.draw_move(edit rng, ahead))
-    ahead.play(plan[plan.size - 1])
-    wait_until(edit ahead, turns + plan.size)
-  }
-
+  size = 1 + rng.below(noon - turns)
+  var ahead = copy start
+  plan = draw_plan(edit rng, edit ahead, size)
   printed = typed_preview(start, plan)
   expect printed == expected.unwrapped(hindsight(start, plan))
   printed
@@ -253,4 +262,17 @@ test "with no plan, it lists just the marks that go on to land" (seed: Int) {
     } else {
       "These marks will land if nobody changes a walk: {coming.join(" ")}"
     }
+}
+
+test "a plan is refused just where playing it is" (seed: Int) {
+  var rng = random.new(seed)
+  start = samples.draw_game(edit rng, rng.below(noon))
+  size = rng.below(noon - start.now + 1)
+  var ahead = copy start
+  plan = draw_plan(edit rng, edit ahead, size)
+  for move in samples.every_move() {
+    refusal = ahead.refusal(move) else continue
+    expect typed_preview(start, plan + [move, :invite(:asha, :gate)])
+      == "\"{commands.spelling(move)}\" won't work at {clock(ahead.now)}. {story.excuse(ahead, refusal)}"
+  }
 }
