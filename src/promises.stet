@@ -27,6 +27,8 @@ pub fn move_leaves_the_past(game: Game, move: Move, mark: Mark) -> Bool {
 
   var after = copy game
   after.play(move) catch _ {}
+
+  // The marks so far are traced through these scenes alone.
   prove after.timetable.scenes[..game.now + 1] == game.timetable.scenes[..game.now + 1]
   after.marks_until(game.now).has(mark) == game.marks_until(game.now).has(mark)
 }

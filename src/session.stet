@@ -83,9 +83,7 @@ fn take_turn(edit game: Game, move: Move) -> Reply {
 
   earlier_moves = game.history.size
   game.play(move) catch refusal { return asking_again(paragraph(story.excuse(game, refusal))) }
-  spec with_yours = game.history
   while game.turn != :you {
-    invariant with_yours.is_prefix_of(game.history)
     invariant game.now == old game.now + if game.turn == :you { 1 } else { 0 }
 
     game.play(rivals.choose(game)) catch _ { panic("a rival only chooses legal moves") }

@@ -116,6 +116,7 @@ pub fn Timetable.divert(edit self, friend: Friend, now: Time, place: Place) {
         == can_reach(posted, place, now + 1, past)
     }
 
+    // If even the last stop is out of reach, each turn has brought it a street nearer.
     invariant if not can_reach(posted, place, now + 1, noon) {
       every past in now + 1..=time {
         distance(@scenes[past].friends[Int(friend)], posted[noon])
@@ -153,10 +154,7 @@ fn step_to_rejoin(walk: [Place], here: Place, now: Time) -> Place {
     can_reach(walk, next, now + 1, time) == can_reach(walk, here, now, time)
   } by {
     town.no_way_is_shorter(here, next, walk[time])
-    if first <= time {
-      stays_in_reach(walk, next, now + 1, first, time)
-      stays_in_reach(walk, here, now, first, time)
-    }
+    if first <= time { stays_in_reach(walk, next, now + 1, first, time) }
   }
 
   next
