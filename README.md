@@ -28,15 +28,36 @@ On a terminal it prints in color, unless `NO_COLOR` is set.
 
 ## What's proved
 
+These hold of the game's state, for every morning and every way of playing it. None of them is about the printed text.
+
+**Color**
 - Each mark comes from a throw that its player made, and no two throws are on the same friend at the same time. In the mark's chain, each person got the color later than the one before, within three turns, and when both were in the same place.
+- A throw colors its friend, and a wet friend colors every friend they meet who hasn't had that throw, by the longest chain on offer. A friend takes each throw only once. The first time that they meet Uncle Om while it's wet, they leave one mark, and never a second with that throw.
 - If nobody changes a walk, a throw leaves exactly the marks that were forecast for it, by the same chains and at the same times, whatever else is thrown. A later throw can still cover a mark and take its bonus.
+
+**Scores**
+- The top mark on a patch is the one that landed last, or the newest throw's if several landed together.
+- A player scores 2 for each friend in each of their marks' chains, and 3 for each top mark. No mark counts twice. The winners are those with the highest score, and a white shirt has none.
+
+**Moves**
+- A move is accepted exactly when the rules allow it, and a refused move changes nothing. No player spends more than their supplies, and the rivals choose only legal moves.
+- You, Meera and Kabir each move once a turn, in that order, for ten turns. A line that's read as a legal move takes one turn, and any other line leaves the game as it was.
 - No move changes where anyone has been, or which marks have landed, and no mark comes off as time passes.
 - No player approaches a friend within one street of Uncle Om, and no move changes his walk.
+
+**Walks**
 - Sweets and invitations change only that friend's walk, and nobody ever walks more than one street in a turn.
-- No player spends more than their supplies, the rivals choose only legal moves, and a refused move changes nothing.
+- Sweets make the rest of a walk one turn late. An invited friend goes to the place named, and is back on their walk from the first stop that they can reach in time. If there's none, each turn takes them a street nearer to its end.
 
-## What's only tested or checked
+## What's checked each time a morning is made
 
-- That color passes at *every* meeting where it should, and by the longest chain, is tested against a plain model.
-- Which places are one street apart, which mark is on top, the scores, how well the rivals play, that legal moves are accepted, reading commands and all the printed text are tested. One test compares the chains that previews print with those that the ending prints.
-- That a new morning's walks follow the streets is checked each time one is made.
+- Its walks follow the streets.
+- At least five friends meet Uncle Om, and a throw from out of his sight reaches him through at least four. Walks are drawn until some pass, and it's proved that no others are used. That the drawing ends is only tested.
+
+## What's only tested
+
+- **Printed previews.** A test draws a game and a plan of up to ten turns, plays the plan, and compares every word of its preview with what happened: the moves, the new stops, whom the powder reaches, the new and lost marks, and the scores. Others check where a plan is refused, and that the ending prints each previewed chain whatever is thrown afterward.
+- **The rest of the printed text.** The `shirt` command, the ending, each turn's story, the map, the walks, the standings and the meetings are compared with the state of drawn games. The excuses, verdicts, hints, line widths and terminal colors have examples.
+- **How many streets apart two places are.** The proofs use the same distances as the game. A test compares each pair with the drawn map.
+- **Reading commands,** that Uncle Om walks from the Gate to the Ghat, and that the rivals weigh every legal move and play well.
+- **That the program doesn't crash or hang.** The proofs cover only calls that return.
