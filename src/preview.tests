@@ -48,6 +48,21 @@ test "with no plan, it lists the marks that have yet to land" {
   expect report(game, []) == ["No color is on its way to the shirt."]
 }
 
+const covering_warning = "A later throw can cover a top mark, and take 3 of its points."
+
+test "the coming marks don't promise a bonus that a later throw can take" {
+  var game = relay_after([:throw(:asha)])
+  wait_until(edit game, 4)
+  previewed = report(game, [])
+  game.play(:wait)
+  game.play(:throw(:chitra))
+  wait_until(edit game, noon)
+
+  expect previewed[1].starts_with("  top   pink   9  You > Asha")
+  expect ending.finale(game).any(line => line.starts_with("  under pink   6  You > Asha"))
+  expect previewed.last() == covering_warning
+}
+
 // Plays the legal ones among the moves, and waits in place of the others.
 fn play_freely(edit game: Game, moves: [Move]) {
   for move in moves {
