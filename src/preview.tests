@@ -72,20 +72,23 @@ fn play_freely(edit game: Game, moves: [Move]) {
   }
 }
 
-// Reads the printed chains, without their layers and points, which a later throw may change.
-fn printed_chains(lines: [Text]) -> List<Text> {
-  var chains = List<Text>()
+// Reads the printed marks, and joins each one's rows.
+fn printed_marks(lines: [Text]) -> List<Text> {
+  var marks = List<Text>()
   for line in lines {
     if line.starts_with("Marks that no longer land") { break }
     if line.starts_with("  top ") or line.starts_with("  under ") {
-      chains.push(line[18..])
+      marks.push(line)
     } else if line.trim_start().starts_with("> ") {
-      chains[chains.size - 1].add(line[17..])
+      marks[marks.size - 1].add(line[17..])
     }
   }
 
-  chains
+  marks
 }
+
+// Leaves out the layers and points, which a later throw may change.
+fn printed_chains(lines: [Text]) -> List<Text> { printed_marks(lines).map(mark => "{mark[18..]}") }
 
 test "the ending prints each previewed chain, whatever is thrown afterward" (
   morning: u8,
@@ -104,6 +107,32 @@ test "the ending prints each previewed chain, whatever is thrown afterward" (
   ended = printed_chains(ending.finale(game))
   expect ended.size == game.marks_until(noon).size
   for chain in previewed + coming { expect ended.has(chain) }
+}
+
+// Rewrites a printed top mark as `covering_warning` says that it may end up.
+fn covered(mark: Str) -> Text {
+  points = mark[14..16].trim().to_int() else panic("a mark has its points")
+  "  under {mark[8..14]}{"{points - 3}".pad_start(2)}{mark[16..]}"
+}
+
+test "a preview's layers and points hold on the terms that it prints" (seed: Int) {
+  var rng = random.new(seed), game = samples.draw_game(edit rng, rng.below(noon))
+  start = copy game
+  size = rng.below(2)
+  lines = report(start, draw_plan(edit rng, edit game, size))
+
+  // No walk changes, but the players throw unless the preview has ruled that out.
+  may_throw = not lines[0].contains("if nobody makes any other move")
+  while not game.is_over() {
+    move = samples.draw_move(edit rng, game)
+    game.play(if may_throw and move is :throw(_) { move } else { :wait })
+  }
+
+  ended = printed_marks(ending.finale(game))
+  for mark in printed_marks(lines) {
+    may_be_covered = mark.starts_with("  top ") and lines.has(covering_warning)
+    expect ended.has(mark) or (may_be_covered and ended.has(covered(mark)))
+  }
 }
 
 test "a later throw is traced on the walks that the plan has changed" {
