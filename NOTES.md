@@ -1,7 +1,7 @@
 # Notes
 
 ## Open questions about the spec
-- **Does a later throw spoil a preview?** The spec says that rivals overlay your color, and also that a preview is exact if nobody changes a walk. A throw changes no walk, so here one color never stops another: a friend carries them all, and every previewed mark lands by its previewed chain. Overlaying happens on the shirt, where a later throw can cover a mark and take its bonus for being on top. So a preview's marks are exact, and its score holds only until the next throw.
+- **Does a later throw spoil a preview?** The spec says that rivals overlay your color, and also that a preview is exact if nobody changes a walk. A throw changes no walk, so here one color never stops another: a friend carries them all, and every previewed mark lands by its previewed chain. Overlaying happens on the shirt, where a later throw can cover a mark and take its bonus for being on top. So a preview's chains are exact, but its layers and points hold only until the next throw, and each preview says so.
 - **How does he steer clear of the players?** If he dodged, his walk would change and no preview would hold. So his walk is fixed, and the players can't approach anyone at his place or one street from it. The players have no walks of their own: each runs over to one friend a turn, and carries no color away.
 
 ## Rules that must always hold

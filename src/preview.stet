@@ -4,7 +4,7 @@ import ./game { Game, Move }
 import ./people { Friend, Player }
 import ./powder { Mark, carrier }
 import ./prose { labeled_items, paragraph }
-import ./shirt { Shirt }
+import ./shirt { Shirt, top_bonus }
 import ./story
 import ./timetable { clock, noon }
 
@@ -38,6 +38,7 @@ fn coming_marks(game: Game) -> List<Text> {
   coming = Shirt.at(game, noon).marks.filter(mark => mark.time > game.now)
   if coming.is_empty() { return ["No color is on its way to the shirt."] }
   mark_list("These marks will land if nobody changes a walk:", game, coming)
+    + ["A later throw can cover a top mark, and take {top_bonus} of its points."]
 }
 
 fn changed_walks(game: Game, planned: Game) -> List<Text> {

@@ -43,7 +43,7 @@ test "a plan is refused at its first illegal move" {
 test "with no plan, it lists the marks that have yet to land" {
   var game = relay_after([:throw(:asha), :throw(:dev)])
   wait_until(edit game, 2)
-  expect report(game, []).size == 3 and report(game, [])[1].contains("pink")
+  expect report(game, []).size == 4 and report(game, [])[1].contains("pink")
   wait_until(edit game, 7)
   expect report(game, []) == ["No color is on its way to the shirt."]
 }
@@ -304,7 +304,7 @@ test "with no plan, it lists just the marks that go on to land" (seed: Int) {
     == if coming.is_empty() {
       "No color is on its way to the shirt."
     } else {
-      "These marks will land if nobody changes a walk: {coming.join(" ")}"
+      "These marks will land if nobody changes a walk: {coming.join(" ")} {covering_warning}"
     }
 }
 
