@@ -31,6 +31,13 @@ test "a rival spends nothing on a move that gains nothing" {
   expect choose(game) == :wait
 }
 
+test "the computer doesn't sit out a morning whose chances come early" {
+  // He has embraces until 11:45, but the last are with friends whom no late throw can reach.
+  var game = Game(setup.morning(706))
+  while not game.is_over() { game.play(choose(game)) }
+  expect not game.marks_until(noon).is_empty()
+}
+
 test "the computer can play every seat to the end" {
   var game = Game(setup.morning(each(1..=5)))
   while not game.is_over() { game.play(choose(game)) }
