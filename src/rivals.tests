@@ -38,6 +38,41 @@ test "the computer doesn't sit out a morning whose chances come early" {
   expect not game.marks_until(noon).is_empty()
 }
 
+// Tries each throw in a real game, for the player whose turn it is.
+fn can_score(game: Game) -> Bool {
+  for friend in Friend.all {
+    var tried = copy game
+    tried.play(:throw(friend)) catch _ { continue }
+    if tried.marks_until(noon).size > game.marks_until(noon).size { return true }
+  }
+
+  false
+}
+
+// Counts that player's later turns in which they can score, if everyone waits until then.
+fn later_turns_to_score(game: Game) -> Int {
+  var ahead = copy game, turns = 0
+  loop {
+    ahead.play(:wait)
+    if ahead.is_over() { return turns }
+    if ahead.turn == game.turn and can_score(ahead) { turns += 1 }
+  }
+}
+
+test "the computer waits with powder that would score only if all of it can score later" (
+  seed: Int,
+) {
+  var rng = random.new(seed), game = samples.draw_game(edit rng, rng.below(noon))
+  while not game.is_over() {
+    move = choose(game)
+    if move is :wait and can_score(game) {
+      expect later_turns_to_score(game) >= game.left(game.turn, :powder)
+    }
+
+    game.play(move)
+  }
+}
+
 test "the computer can play every seat to the end" {
   var game = Game(setup.morning(each(1..=5)))
   while not game.is_over() { game.play(choose(game)) }
