@@ -1,7 +1,8 @@
 // How the computer plays. It traces each move that it could make through the posted walks, and
 // knows nothing that you don't.
-import ./game { Game, Move, Supply }
+import ./game { Game, Move, Supply, is_in_sight }
 import ./people { Friend, Player }
+import ./powder { Throw }
 import ./shirt { Shirt }
 import ./timetable { noon }
 
@@ -22,13 +23,31 @@ fn outlook(game: Game, player: Player) -> Int {
 }
 
 // What a move has to gain to be worth its supply. That falls to nothing as the turns run out,
-// or the uncle's embraces do.
+// or the uncle's embraces do. Powder is also free if there's more of it than could score later.
 fn price(game: Game, supply: Supply) -> Int {
-  spare_turns = max(noon - game.now - game.left(game.turn, supply) - 1, 0)
+  left = game.left(game.turn, supply)
+  if supply is :powder and later_chances(game) < left { return 0 }
+
+  spare_turns = max(noon - game.now - left - 1, 0)
   embraces = game.timetable.scenes[game.now + 1..].count(
     scene => not scene.friends_at(scene.uncle).is_empty()
   )
   min(spare_turns, embraces) * if supply is :powder { 14 } else { 8 }
+}
+
+// Counts the later turns in which a throw would mark the shirt, if nobody changes a walk.
+fn later_chances(game: Game) -> Int {
+  scenes = game.timetable.scenes
+  var chances = 0
+  for time in game.now + 1..noon {
+    has_chance = Friend.all
+      .filter(friend => not is_in_sight(scenes[time], friend))
+      .map(friend => Throw { player: game.turn, friend, time })
+      .any(throw => not game.trail_until(throw, noon).marks.is_empty())
+    if has_chance { chances += 1 }
+  }
+
+  chances
 }
 
 pub fn legal_moves(game: Game) -> List<Move> {
