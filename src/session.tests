@@ -33,6 +33,12 @@ test "a hint names a move, and previews it" {
   expect lines[0] == "Try: throw asha" and lines.has("Score at noon: You 9 (+9), Meera 0, Kabir 0.")
 }
 
+test "the last turn's hint doesn't tell you to save your supplies" {
+  var game = relay_after([])
+  samples.wait_until(edit game, 9)
+  expect respond(edit game, "hint").lines == ["Try: wait.", prompt]
+}
+
 test "every line of a game fits in 80 columns" {
   morning = each(1..=6)
   var game = Game(setup.morning(morning)), lines = greeting(game, morning)
