@@ -39,6 +39,21 @@ test "the last turn's hint doesn't tell you to save your supplies" {
   expect respond(edit game, "hint").lines == ["Try: wait.", prompt]
 }
 
+test "a hint to wait speaks of later just when you'll have a turn and something to spend" (
+  seed: Int,
+) {
+  var rng = random.new(seed), game = samples.draw_game(edit rng, rng.below(10))
+  while not game.is_over() {
+    advice = respond(edit game, "hint").lines[0]
+    if advice.starts_with("Try: wait") {
+      spent = game.history.count(played => played.player is :you and played.move != :wait)
+      expect advice.contains("later") == (game.now < 9 and spent < 3 + 2 + 2)
+    }
+
+    for _ in 0..3 { game.play(samples.draw_move(edit rng, game)) }
+  }
+}
+
 test "every line of a game fits in 80 columns" {
   morning = each(1..=6)
   var game = Game(setup.morning(morning)), lines = greeting(game, morning)
