@@ -2,13 +2,13 @@
 import ./board
 import ./commands
 import ./ending
-import ./game { Game, Move, Played }
+import ./game { Game, Move, Played, Supply }
 import ./people { uncle }
 import ./preview
 import ./prose { labeled, paragraph }
 import ./rivals
 import ./story
-import ./timetable { clock }
+import ./timetable { clock, noon }
 
 const rules_page: Str = embed "rules.txt"
 const commands_page: Str = embed "commands.txt"
@@ -66,7 +66,11 @@ fn help() -> List<Text> {
 // Suggests the move that the computer would make in the player's seat.
 fn hint(game: Game) -> List<Text> {
   move = rivals.choose(game)
-  if move is :wait { return ["Try: wait. Your supplies may be worth more later."] }
+  if move is :wait {
+    can_spend_later = game.now + 1 < noon and Supply.all.any(supply => game.left(:you, supply) > 0)
+    reason = if can_spend_later { " Your supplies may be worth more later." } else { "" }
+    return ["Try: wait.{reason}"]
+  }
 
   var lines: List<Text> = ["Try: {commands.spelling(move)}"]
   lines + preview.report(game, [move])
