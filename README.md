@@ -41,7 +41,7 @@ These hold of the game's state, for every morning and every way of playing it. N
 
 **Moves**
 - A move is accepted exactly when the rules allow it, and a refused move changes nothing. No player spends more than their supplies, and the rivals choose only legal moves.
-- You, Meera and Kabir each move once a turn, in that order, for ten turns. A line that's read as a legal move takes one turn, and any other line leaves the game as it was.
+- You, Meera and Kabir each move once a turn, in that order, for ten turns. A line that's read as a legal move takes one turn. Any other line leaves the game as it was, and ends it only if it's read as `quit`.
 - No move changes where anyone has been, or which marks have landed, and no mark comes off as time passes.
 - No player approaches a friend within one street of Uncle Om, and no move changes his walk.
 

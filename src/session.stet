@@ -35,11 +35,11 @@ spec fn took_one_turn(before: Game, after: Game, move: Move) -> Bool {
 pub fn respond(edit game: Game, line: Str) -> Reply {
   require game.turn == :you
 
-  // A legal move takes one turn, and any other line leaves the game as it was.
+  // A legal move takes one turn. Any other line leaves the game as it was, and only quit ends it.
   claim if commands.parse(line) returns :play(move) and (old game).allows(move) {
     took_one_turn(old game, game, move) and result.is_last == game.is_over()
   } else {
-    identical(game, old game)
+    identical(game, old game) and result.is_last == (commands.parse(line) returns :quit)
   }
 
   command = commands.parse(line) catch mistake { return asking_again([mistake.message]) }
@@ -82,7 +82,7 @@ fn take_turn(edit game: Game, move: Move) -> Reply {
   claim if (old game).allows(move) {
     took_one_turn(old game, game, move) and result.is_last == game.is_over()
   } else {
-    identical(game, old game)
+    identical(game, old game) and not result.is_last
   }
 
   earlier_moves = game.history.size
