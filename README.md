@@ -56,8 +56,9 @@ These hold of the game's state, for every morning and every way of playing it. N
 
 ## What's only tested
 
-- **Printed previews.** A test draws a game and a plan of up to ten turns, plays the plan, and compares every word of its preview with what happened: the moves, the new stops, whom the powder reaches, the new and lost marks, and the scores. Others check where a plan is refused, and that the ending prints each previewed chain whatever is thrown afterward.
-- **The rest of the printed text.** The `shirt` command, the ending, each turn's story, the map, the walks, the standings and the meetings are compared with the state of drawn games. The excuses, verdicts, hints, line widths and terminal colors have examples.
+- **Printed previews.** A test draws a game and a plan of up to ten turns, plays the plan, and compares every word of its preview with what happened: the moves, the new stops, whom the powder reaches, the new and lost marks, and the scores. Others check where a plan is refused, that the ending prints each previewed chain whatever is thrown afterward, and that a previewed mark's points change only as the preview warned.
+- **The rest of the printed text.** The `shirt` command, the ending, each turn's story, the map, the walks, the standings, the meetings and a hint's reason to wait are compared with the state of drawn games. The excuses, verdicts, other hints, line widths and terminal colors have examples.
 - **How many streets apart two places are.** The proofs use the same distances as the game. A test compares each pair with the drawn map.
-- **Reading commands,** that Uncle Om walks from the Gate to the Ghat, and that the rivals weigh every legal move and play well.
+- **Reading commands,** and that Uncle Om walks from the Gate to the Ghat.
+- **How the rivals and the hints choose.** On drawn games, they weigh every legal move, and don't wait with more powder than could score later. The rest of their skill has only examples.
 - **That the program doesn't crash or hang.** The proofs cover only calls that return.
