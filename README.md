@@ -60,5 +60,5 @@ These hold of the game's state, for every morning and every way of playing it. N
 - **The rest of the printed text.** The `shirt` command, the ending, each turn's story, the map, the walks, the standings, the meetings and a hint's reason to wait are compared with the state of drawn games. The excuses, verdicts, other hints, line widths and terminal colors have examples.
 - **How many streets apart two places are.** The proofs use the same distances as the game. A test compares each pair with the drawn map.
 - **Reading commands,** and that Uncle Om walks from the Gate to the Ghat.
-- **How the rivals and the hints choose.** On drawn games, they weigh every legal move, and don't wait with more powder than could score later. The rest of their skill has only examples.
+- **How the rivals and the hints choose.** On drawn games, they weigh every legal move, and wait in place of a scoring throw only if all their powder could score later. The rest of their skill has only examples.
 - **That the program doesn't crash or hang.** The proofs cover only calls that return.
