@@ -1,8 +1,7 @@
 # Notes
 
 ## Open questions about the spec
-- **Does a later throw spoil a preview?** The spec says that rivals overlay your color, and also that a preview is exact if nobody changes a walk. A throw changes no walk, so here one color never stops another: a friend carries them all, and every previewed mark lands by its previewed chain. Overlaying happens on the shirt, where a later throw can cover a mark and take its bonus for being on top. So a preview's chains are exact, but its layers and points hold only until the next throw, and each preview says so. Covering is common: where no walk changes afterward, a fifth to two fifths of the lists of coming marks have one that loses its bonus. To make the points exact too, the bonus would have to go, or be left out of previews.
-- **How does he steer clear of the players?** If he dodged, his walk would change and no preview would hold. So his walk is fixed, and the players can't approach anyone at his place or one street from it. The players have no walks of their own: each runs over to one friend a turn, and carries no color away. His distance counts only at the time of the move, so he may walk up to a friend who was just given sweets, and you may invite a friend to his next stop, as `invite farid farm` does on morning 12. Refusing those would keep the players further from him, but an invitation could no longer send a wet friend straight to him.
+None.
 
 ## Rules that must always hold
 1. Color passes only between people in the same place at the same time, and never backward in time.
@@ -12,17 +11,40 @@
 5. No player approaches a friend within one street of the man in the white shirt, or changes his walk.
 6. Nobody walks more than one street in a turn, even after sweets or an invitation.
 7. The rivals play by my rules and with my supplies, and a move that's refused costs me nothing.
+8. Who sits in a seat changes no rule. On one morning, in one order, the same moves give the same shirt and scores, whether people or computers made them.
+9. A typed line moves only the person who was asked.
+10. In a match each player goes first once, and a total is exactly the sum of that player's three scores.
 
 ## Other rules
 The rules that the game prints, for wet powder, reach and scoring, are in src/rules.txt.
-- You move first in each turn, then Meera, then Kabir. The rivals see the moves made before theirs, and use no chance.
-- The rivals and the hints save powder for later, but don't wait while a throw would score unless the posted walks have a later turn to score in for each throw in hand.
+
+**Seats**
+- A seat is `sharp`, `gentle` or a person's name, in any letter case. A name is 1 to 8 letters, A to Z, and is shown with only its first letter a capital. It can't be a friend's name, a color, Om or You, and the three players' names must differ, a computer's included. A bad seat exits with 2, and says why on standard error alone.
+- Computers see the moves made before theirs, and use no chance. A sharp one's taste goes with its color, whoever sits in the other seats, and a hint is what a sharp one would do in the asker's color.
+- A gentle computer throws on the first friend, alphabetically, on whom it may throw and whose walk, as it now stands, meets Uncle Om within the next three turns. Otherwise it waits.
+- Sharp computers and the hints save powder for later, but don't wait while a throw would score unless the posted walks have a later turn to score in for each throw in hand.
+
+**Asking**
+- Before each new move is asked for, the moves and embraces not yet told are told, and the board is shown, with who has been approached this turn. A refused move or a free command asks the same person again.
+- The asked person's own color can be left in a command. Another player's can't.
+- `done` makes that person wait for the rest of that morning only. It can be cut short like any command, and isn't a move in a preview. Once there's nobody to ask, the morning plays out, with its story and ending but no boards.
+- Scores and winners are always listed pink, green, blue.
+- The end of the input is the same as `quit`. Both stop everything for everyone and exit with 0, and nothing is saved.
+
+**Matches**
+- The order in each turn is pink, green, blue. On a match's second morning it's green, blue, pink, and on the third blue, pink, green.
+- Each morning has a white shirt and fresh supplies, and the totals follow its ending. Between mornings, if any person is playing, the game waits for a line, and goes on unless that's read as `quit`. A match that's stopped has no winner.
+- The highest total wins the match, and a tie is shared. Uncle Om wins it if all three shirts stayed white.
+- A match can't begin on either of the two highest morning numbers, since it would run out of mornings. That exits with 2.
+
+**The morning**
+- One color never stops another, so a preview's chains are exact. Its layers and points hold only until the next throw, which can cover a mark and take its bonus, and each preview says so.
+- Uncle Om's walk is fixed, and his distance counts only at the time of a move. So he may walk up to a friend who was just given sweets, and a friend may be invited to his next stop.
 - A throw is too late for the embraces of its own turn, and color crosses only one embrace in a turn. Uncle Om never passes color on.
 - A friend who meets several carriers of one throw at once takes it by the longest chain.
 - When one embrace leaves several marks, the newest throw's is on top.
 - After sweets, the last stop of the friend's walk is dropped.
 - An invitation has to lead one street away, to a place where the friend wasn't going next. They then rejoin their walk at the first stop that they can reach in time, or head for its end.
-- A preview supposes that the rivals wait. It's refused at the plan's first illegal move.
+- A preview's plan begins with the asker's move in this turn, and supposes that everyone else waits. It's refused at the plan's first illegal move.
 - The highest score wins, and a tie is shared. If the shirt has no mark at noon, Uncle Om wins.
 - In every morning's posted walks, at least five friends meet him, and some legal throw reaches him through at least four.
-- The end of the input is the same as `quit`. Both exit with 0, and nothing is saved.
