@@ -65,7 +65,7 @@ fn chains(game: Game, shirt: Shirt) -> List<Text> {
 fn verdict(winners: [Player]) -> Text {
   match winners {
     [] => "{uncle} wins his bet! He bows, and tips a whole bag of powder over his own head."
-    [:you] => "You win! {uncle} laughs until he cries, and pays you in hot gujiyas."
+    [:pink] => "You win! {uncle} laughs until he cries, and pays you in hot gujiyas."
     [rival] => "{rival.title} wins! {uncle} pays up in hot gujiyas, and saves one for you."
     else => {
       names = listing(winners.map(player => "{player.title}"))

@@ -26,9 +26,9 @@ test "each friend's patch is drawn" {
 
 test "each way to end has its verdict" {
   expect verdict([]).starts_with("Uncle Om wins his bet!")
-  expect verdict([:you]).starts_with("You win!")
-  expect verdict([:kabir]).starts_with("Kabir wins!")
-  expect verdict([:you, :meera]).starts_with("You and Meera share the win")
+  expect verdict([:pink]).starts_with("You win!")
+  expect verdict([:blue]).starts_with("Kabir wins!")
+  expect verdict([:pink, :green]).starts_with("You and Meera share the win")
 }
 
 test "the ending shows every mark, the scores and the winners" (seed: Int) {
@@ -36,7 +36,7 @@ test "the ending shows every mark, the scores and the winners" (seed: Int) {
   game = samples.draw_game(edit rng, noon)
   shirt = Shirt.at(game, noon)
   lines = finale(game)
-  (you, meera, kabir) = (shirt.score(:you), shirt.score(:meera), shirt.score(:kabir))
+  (you, meera, kabir) = (shirt.score(:pink), shirt.score(:green), shirt.score(:blue))
   rest: List<Text> = [
     "Final score: You {you}, Meera {meera}, Kabir {kabir}.",
     verdict(shirt.winners()),

@@ -18,7 +18,7 @@ pub fn deed(scene: Scene, player: Player, move: Move) -> Text {
     :wait => ("wait", "")
   }
 
-  if player is :you { "You {verb}{rest}." } else { "{player.title} {verb}s{rest}." }
+  if player is :pink { "You {verb}{rest}." } else { "{player.title} {verb}s{rest}." }
 }
 
 pub fn stop(scenes: [Scene], link: Link) -> Text {

@@ -58,7 +58,7 @@ pub type Game {
   pub readonly history: List<Played>,
 }
   claim every played in @history { played.time <= @now }
-  // In each turn you, Meera and Kabir have made one move each, in that order, and none after noon.
+  // In each turn pink, green and blue have made one move each, in that order, and none after noon.
   claim @history.size == 3 * @now + Int(@turn) and @history.size <= 3 * noon
   claim every at, played in @history { 3 * played.time + Int(played.player) == at }
   // No player has been within one street of the uncle.
@@ -87,7 +87,7 @@ pub type Game {
 pub fn Game.new(timetable: Timetable) -> Game {
   claim result.history.is_empty() and result.timetable.scenes == timetable.scenes
 
-  Game { timetable, now: 0, turn: :you, history: [] }
+  Game { timetable, now: 0, turn: :pink, history: [] }
 }
 
 pub fn Game.is_over(self) -> Bool { @now == noon }
@@ -182,10 +182,10 @@ pub fn Game.play(edit self, move: Move) {
 
   @history.push(Played { player: @turn, time: @now, move })
   match @turn {
-    :you => @turn = :meera
-    :meera => @turn = :kabir
-    :kabir => {
-      @turn = :you
+    :pink => @turn = :green
+    :green => @turn = :blue
+    :blue => {
+      @turn = :pink
       @now += 1
     }
   }

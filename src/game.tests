@@ -1,16 +1,16 @@
 import ./samples { relay_after, wait_until }
 
 test "the clock moves on when all three have had a turn" {
-  expect relay_after([:wait]).turn == :meera
-  expect relay_after([:wait, :wait]).turn == :kabir and relay_after([:wait, :wait]).now == 0
-  expect relay_after([:wait, :wait, :wait]).turn == :you
+  expect relay_after([:wait]).turn == :green
+  expect relay_after([:wait, :wait]).turn == :blue and relay_after([:wait, :wait]).now == 0
+  expect relay_after([:wait, :wait, :wait]).turn == :pink
   expect relay_after([:wait, :wait, :wait]).now == 1
 }
 
 test "a mark is forecast at once, and lands when its time comes" {
   game = relay_after([:throw(:asha)])
   expect game.marks_until(6).is_empty()
-  expect game.marks_until(7).map(mark => (mark.throw.player, mark.chain.size)) == [(:you, 3)]
+  expect game.marks_until(7).map(mark => (mark.throw.player, mark.chain.size)) == [(:pink, 3)]
 }
 
 test "nobody can be approached at the uncle's place or one street from it" {

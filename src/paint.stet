@@ -2,9 +2,9 @@
 import ./people { Player }
 
 table color_code(player: Player) -> Int {
-  :you   => 95
-  :meera => 92
-  :kabir => 94
+  :pink  => 95
+  :green => 92
+  :blue  => 94
 }
 
 // Paints each color's name, and its ink on the shirt.

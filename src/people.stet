@@ -19,9 +19,9 @@ pub table Friend | title: Str | patch: Str {
 
 // The players take their turns in this order. The ink draws their color on the shirt.
 pub table Player | title: Str | color: Str | ink: u8 {
-  you            | "You"      | "pink"     | '@'
-  meera          | "Meera"    | "green"    | '#'
-  kabir          | "Kabir"    | "blue"     | '%'
+  pink           | "You"      | "pink"     | '@'
+  green          | "Meera"    | "green"    | '#'
+  blue           | "Kabir"    | "blue"     | '%'
 }
 
 expect Friend.all.size == friend_count

@@ -3,7 +3,7 @@ import ./timetable { Scenes }
 import ./town { Place }
 
 fn on_relay(friend: Friend, time: Time) -> Trail {
-  trace(samples.relay().scenes, Throw { player: :you, friend, time })
+  trace(samples.relay().scenes, Throw { player: :pink, friend, time })
 }
 
 fn Trail.reached(self) -> List<(Friend, Time)> {

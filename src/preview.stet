@@ -22,7 +22,7 @@ pub fn report(game: Game, plan: [Move]) -> List<Text> {
 
     played = planned.history[planned.history.size - 1]
     lines.push("  {time.pad_start(5)}  {story.deed(planned, played)}")
-    while planned.turn != :you {
+    while planned.turn != :pink {
       planned.play(:wait) catch _ { panic("a rival can always wait") }
     }
   }

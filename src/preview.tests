@@ -176,7 +176,7 @@ fn hindsight(start: Game, plan: [Move]) -> List<Text> {
   var lines: List<Text> = ["Preview, if nobody makes any other move:"]
   for turn, move in plan {
     time = start.now + turn
-    lines.push("{clock(time)} {expected.deed(actual.seen[time], :you, move)}")
+    lines.push("{clock(time)} {expected.deed(actual.seen[time], :pink, move)}")
   }
 
   lines
@@ -205,7 +205,8 @@ fn friends_reached(start: Game, plan: [Move], actual: Outcome) -> List<Text> {
   var lines = List<Text>()
   for turn, move in plan {
     :throw(friend) = move else continue
-    trail = powder.trace(actual.seen, powder.Throw { player: :you, friend, time: start.now + turn })
+    trail =
+      powder.trace(actual.seen, powder.Throw { player: :pink, friend, time: start.now + turn })
     links = trail.chains.map(chain => chain[chain.size - 1]).filter(link => link.friend != friend)
     stops = links.map(link => expected.stop(actual.seen, link)).join(", ")
     reached = if links.is_empty() { "no other friend." } else { stops }

@@ -6,20 +6,20 @@ import ./powder { Throw }
 import ./shirt { Shirt }
 import ./timetable { noon }
 
-// How much a player cares about each one's points. Meera minds her own chains, and Kabir likes
-// nothing better than to spoil yours. Your own row is for hints.
-table Taste | you: Int | meera: Int | kabir: Int {
-  of_you    | 4        | -2         | -2
-  of_meera  | -1       | 4          | -1
-  of_kabir  | -3       | 0          | 4
+// How much a player cares about each one's points. Green minds its own chains, and blue likes
+// nothing better than to spoil pink's.
+table Taste | pink: Int | green: Int | blue: Int {
+  of_pink   | 4         | -2         | -2
+  of_green  | -1        | 4          | -1
+  of_blue   | -3        | 0          | 4
 }
 
 fn outlook(game: Game, player: Player) -> Int {
   taste = Taste.all[Int(player)]
   shirt = Shirt.at(game, noon)
-  taste.you * shirt.score(:you)
-    + taste.meera * shirt.score(:meera)
-    + taste.kabir * shirt.score(:kabir)
+  taste.pink * shirt.score(:pink)
+    + taste.green * shirt.score(:green)
+    + taste.blue * shirt.score(:blue)
 }
 
 // What a move has to gain to be worth its supply. That falls to nothing as the turns run out,

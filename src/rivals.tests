@@ -14,14 +14,14 @@ test "a rival covers your color" {
   wait_until(edit game, 3)
   game.play(:wait)
   game.play(choose(game))
-  expect Shirt.at(game, noon).layers(:chitra).map(mark => mark.throw.player) == [:you, :meera]
+  expect Shirt.at(game, noon).layers(:chitra).map(mark => mark.throw.player) == [:pink, :green]
 }
 
 test "Kabir changes a walk to spoil your chain" {
   var game = relay_after([:throw(:asha), :wait, :wait, :throw(:asha), :wait])
   move = choose(game)
   game.play(move)
-  expect move is :sweets(_) | :invite(_, _) and Shirt.at(game, noon).score(:you) == 0
+  expect move is :sweets(_) | :invite(_, _) and Shirt.at(game, noon).score(:pink) == 0
 }
 
 test "a rival spends nothing on a move that gains nothing" {

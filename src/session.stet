@@ -27,13 +27,13 @@ pub fn greeting(game: Game, morning: Int) -> List<Text> {
 
 // You made that move, each rival made one, and it's your turn again.
 spec fn took_one_turn(before: Game, after: Game, move: Move) -> Bool {
-  (before.history + [Played { player: :you, time: before.now, move }]).is_prefix_of(after.history)
+  (before.history + [Played { player: :pink, time: before.now, move }]).is_prefix_of(after.history)
     and after.now == before.now + 1
-    and after.turn == :you
+    and after.turn == :pink
 }
 
 pub fn respond(edit game: Game, line: Str) -> Reply {
-  require game.turn == :you
+  require game.turn == :pink
 
   // A legal move takes one turn. Any other line leaves the game as it was, and only quit ends it.
   claim if commands.parse(line) returns :play(move) and (old game).allows(move) {
@@ -67,7 +67,7 @@ fn help() -> List<Text> {
 fn hint(game: Game) -> List<Text> {
   move = rivals.choose(game)
   if move is :wait {
-    can_spend_later = game.now + 1 < noon and Supply.all.any(supply => game.left(:you, supply) > 0)
+    can_spend_later = game.now + 1 < noon and Supply.all.any(supply => game.left(:pink, supply) > 0)
     reason = if can_spend_later { " Your supplies may be worth more later." } else { "" }
     return ["Try: wait.{reason}"]
   }
@@ -78,7 +78,7 @@ fn hint(game: Game) -> List<Text> {
 
 // Makes the player's move and then the rivals', which brings the next quarter of an hour.
 fn take_turn(edit game: Game, move: Move) -> Reply {
-  require game.turn == :you
+  require game.turn == :pink
   claim if (old game).allows(move) {
     took_one_turn(old game, game, move) and result.is_last == game.is_over()
   } else {
@@ -87,8 +87,8 @@ fn take_turn(edit game: Game, move: Move) -> Reply {
 
   earlier_moves = game.history.size
   game.play(move) catch refusal { return asking_again(paragraph(story.excuse(game, refusal))) }
-  while game.turn != :you {
-    invariant game.now == old game.now + if game.turn == :you { 1 } else { 0 }
+  while game.turn != :pink {
+    invariant game.now == old game.now + if game.turn == :pink { 1 } else { 0 }
 
     game.play(rivals.choose(game)) catch _ { panic("a rival only chooses legal moves") }
   }

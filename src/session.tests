@@ -7,7 +7,7 @@ import ./shirt { Shirt }
 test "a move is followed by the rivals', and then by the next turn" {
   var game = relay_after([])
   reply = respond(edit game, "throw asha")
-  expect game.now == 1 and game.history.map(played => played.player) == [:you, :meera, :kabir]
+  expect game.now == 1 and game.history.map(played => played.player) == [:pink, :green, :blue]
   expect reply.lines[1] == "You throw pink on Asha at the Pond."
   expect reply.lines.has("The clock moves on to 9:45.") and reply.lines.last() == "Your move?"
 }
@@ -46,7 +46,7 @@ test "a hint to wait speaks of later just when you'll have a turn and something 
   while not game.is_over() {
     advice = respond(edit game, "hint").lines[0]
     if advice.starts_with("Try: wait") {
-      spent = game.history.count(played => played.player is :you and played.move != :wait)
+      spent = game.history.count(played => played.player is :pink and played.move != :wait)
       expect advice.contains("later") == (game.now < 9 and spent < 3 + 2 + 2)
     }
 
@@ -91,7 +91,7 @@ test "a turn's reply tells the three moves, the embraces and what comes next" (s
     var after = copy game, wanted = List<Text>()
     yours = samples.draw_move(edit rng, game)
     for player in people.Player.all {
-      move = if player is :you { yours } else { rivals.choose(after) }
+      move = if player is :pink { yours } else { rivals.choose(after) }
       wanted.push(expected.deed(game.scene(), player, move))
       after.play(move)
     }

@@ -26,7 +26,7 @@ spec fn meets_uncle(scenes: Scenes, friend: Friend) -> Bool {
 spec fn offers_long_chain(scenes: Scenes) -> Bool {
   any throw: Throw {
     scene = scenes[throw.time]
-    throw.player == :you
+    throw.player == :pink
       and throw.time < noon
       and distance(scene.friends[Int(throw.friend)], scene.uncle) > 1
       and powder.trace(scenes, throw).marks.any(mark => mark.chain.size >= 4)
@@ -44,7 +44,7 @@ fn has_long_chain(scenes: Scenes) -> Bool {
 
   for time in 0..noon {
     for friend in Friend.all.filter(friend => not is_in_sight(scenes[time], friend)) {
-      trail = powder.trace(scenes, Throw { player: :you, friend, time })
+      trail = powder.trace(scenes, Throw { player: :pink, friend, time })
       if trail.marks.any(mark => mark.chain.size >= 4) { return true }
     }
   }

@@ -14,7 +14,7 @@ test "a newer throw covers an older one in the same embrace, and takes only the 
   game.play(:wait)
   game.play(:throw(:chitra))
   expect scores(game) == [6, 5, 0]
-  expect Shirt.at(game, noon).layers(:chitra).map(mark => mark.throw.player) == [:you, :meera]
+  expect Shirt.at(game, noon).layers(:chitra).map(mark => mark.throw.player) == [:pink, :green]
 }
 
 test "a later embrace covers an earlier one, even with an older throw" {
@@ -32,15 +32,15 @@ test "a later embrace covers an earlier one, even with an older throw" {
   game.play(:throw(:hari))
   game.play(:throw(:dev))
   expect Shirt.at(game, noon).layers(:dev).map(mark => (mark.throw.player, mark.time))
-    == [(:meera, 2), (:you, 6)]
+    == [(:green, 2), (:pink, 6)]
 }
 
 test "the highest score wins, a tie is shared, and a white shirt has no winner" {
-  expect Shirt.at(relay_after([:throw(:dev), :throw(:asha)]), noon).winners() == [:meera]
+  expect Shirt.at(relay_after([:throw(:dev), :throw(:asha)]), noon).winners() == [:green]
   expect Shirt.at(relay_after([]), noon).winners().is_empty()
 
   var game = relay_after([:wait, :wait, :throw(:dev)])
   wait_until(edit game, 4)
   game.play(:throw(:chitra))
-  expect Shirt.at(game, noon).winners() == [:you, :kabir]
+  expect Shirt.at(game, noon).winners() == [:pink, :blue]
 }

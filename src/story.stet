@@ -10,7 +10,7 @@ pub fn deed(game: Game, played: Played) -> Text {
   player = played.player
   scene = game.timetable.scenes[played.time]
   who = player.title
-  s = if player is :you { "" } else { "s" }
+  s = if player is :pink { "" } else { "s" }
   match played.move {
     :throw(friend) =>
       "{who} throw{s} {player.color} on {friend.title} at the {scene.place_of(friend).title}."
