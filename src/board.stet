@@ -3,18 +3,19 @@ import ./game { Game, Supply, is_in_sight }
 import ./people { Friend, Player, uncle }
 import ./powder { carrier, is_wet, wet_turns }
 import ./prose { labeled, labeled_items, labeled_steps, listing }
+import ./seats { Seats }
 import ./shirt { Shirt }
 import ./timetable { Scene, Time, Timetable, clock, noon }
 import ./town { Place }
 
 const cell_width = 16  // This leaves room for a place with everyone in it.
 
-pub fn overview(game: Game) -> List<Text> {
+pub fn overview(game: Game, seats: Seats) -> List<Text> {
   heading = "== {clock(game.now)}, turn {game.now + 1} of {noon} ".pad_end(78, '=')
   var lines: List<Text> = [heading]
   lines += town_map(game.scene()) + [""]
   lines += walks(game.timetable, game.now) + [""]
-  lines += standings(game) + wet_friends(game) + watched_friends(game.scene())
+  lines += standings(game, seats) + wet_friends(game) + watched_friends(game.scene())
   lines
 }
 
@@ -71,13 +72,17 @@ fn stop(scene: Scene, place: Place) -> Text {
   "{place.title}{sign}"
 }
 
-fn standings(game: Game) -> List<Text> {
+fn standings(game: Game, seats: Seats) -> List<Text> {
+  // A long name takes its room from the gap before the scores, so that the rows still fit.
+  names = Player.all.map(player => "{seats.name(player)} ({player.color}) ")
+  (name_width, gap) = if names.any(name => name.size > 15) { (17, "  ") } else { (15, "    ") }
+
   shirt = Shirt.at(game, game.now)
   forecast = Shirt.at(game, noon)
   Player.all.map(player => {
-    name = "{player.title} ({player.color})".pad_end(15)
+    name = names[Int(player)].pad_end(name_width)
     supplies = Supply.all.map(supply => "{supply.name} {game.left(player, supply)}").join("  ")
-    "  {name}{supplies}    score {shirt.score(player)}, heading for {forecast.score(player)}"
+    "  {name}{supplies}{gap}score {shirt.score(player)}, heading for {forecast.score(player)}"
   })
 }
 

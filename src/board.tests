@@ -35,7 +35,7 @@ test "the walks start at the present, and point out the meetings" {
 test "the overview ends with the scores, and who is wet or out of reach" {
   var game = samples.relay_after([:throw(:asha), :throw(:dev), :sweets(:hari)])
   samples.wait_until(edit game, 2)
-  expect overview(game).last_items(6) == [
+  expect overview(game, Seats()).last_items(6) == [
     "  You (pink)     powder 2  sweets 2  invitations 2    score 0, heading for 9",
     "  Meera (green)  powder 2  sweets 2  invitations 2    score 5, heading for 5",
     "  Kabir (blue)   powder 3  sweets 1  invitations 2    score 0, heading for 0",
@@ -45,7 +45,17 @@ test "the overview ends with the scores, and who is wet or out of reach" {
   ]
 
   samples.wait_until(edit game, 3)
-  expect overview(game).last() == "  Wet with pink: Bilal until 10:45"
+  expect overview(game, Seats()).last() == "  Wet with pink: Bilal until 10:45"
+}
+
+test "a long name keeps the standings in their columns, with room for three-digit scores" {
+  lines = standings(samples.relay_after([]), Seats("jo", "gauranga"))
+  expect lines == [
+    "  Jo (pink)        powder 3  sweets 2  invitations 2  score 0, heading for 0",
+    "  Gauranga (green) powder 3  sweets 2  invitations 2  score 0, heading for 0",
+    "  Kabir (blue)     powder 3  sweets 2  invitations 2  score 0, heading for 0",
+  ]
+  expect lines[1].replace("0", "100").size == 80
 }
 
 test "the meetings to come are listed by time" {
@@ -59,10 +69,11 @@ test "the meetings to come are listed by time" {
 }
 
 // Draws a legal game, and checks it at the start of each turn.
-fn at_each_turn(seed: Int, check_turn: fn(Game)) {
+fn at_each_turn(seed: Int, check_turn: fn(Game, Seats)) {
   var rng = random.new(seed), game = samples.draw_game(edit rng, 0)
+  seats = samples.draw_seats(edit rng)
   while not game.is_over() {
-    check_turn(game)
+    check_turn(game, seats)
     for _ in 0..3 { game.play(samples.draw_move(edit rng, game)) }
   }
 }
@@ -79,8 +90,8 @@ fn names_at(scene: Scene, place: Place) -> List<Text> {
 }
 
 test "the overview's map and walks show where everyone is and will be" (seed: Int) {
-  at_each_turn(seed, game => {
-    lines = overview(game)
+  at_each_turn(seed, (game, seats) => {
+    lines = overview(game, seats)
     expect lines[0].starts_with("== {clock(game.now)}, turn {game.now + 1} of 10 =")
 
     cells = lines[1..6].join(" ").replace("-", "").replace("|", "")
@@ -121,11 +132,11 @@ fn wet_until(game: Game, player: Player, friend: Friend) -> Int? {
 }
 
 test "the overview gives the supplies, the scores, and who is wet or out of reach" (seed: Int) {
-  at_each_turn(seed, game => {
+  at_each_turn(seed, (game, seats) => {
     var wanted = List<Text>()
     for player in Player.all {
       moves = game.history.filter(played => played.player == player).map(played => played.move)
-      wanted.push("{player.title} ({player.color})")
+      wanted.push("{seats.name(player)} ({player.color})")
       wanted.push("powder {3 - moves.count(move => move is :throw(_))}")
       wanted.push("sweets {2 - moves.count(move => move is :sweets(_))}")
       wanted.push("invitations {2 - moves.count(move => move is :invite(_, _))}")
@@ -148,12 +159,12 @@ test "the overview gives the supplies, the scores, and who is wet or out of reac
       wanted.push("Too near Uncle Om to approach: {listing(near)}")
     }
 
-    expect expected.unwrapped(overview(game)[18..]) == expected.unwrapped(wanted)
+    expect expected.unwrapped(overview(game, seats)[18..]) == expected.unwrapped(wanted)
   })
 }
 
 test "every meeting to come is listed, and no other" (seed: Int) {
-  at_each_turn(seed, game => {
+  at_each_turn(seed, (game, _) => {
     var wanted = List<Text>()
     for time, scene in game.timetable.scenes {
       places = Place.all.filter(place => names_at(scene, place).size > 1)

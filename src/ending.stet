@@ -2,6 +2,7 @@
 import ./game { Game }
 import ./people { Friend, Player, uncle }
 import ./prose { listing, paragraph }
+import ./seats { Seats }
 import ./shirt { Shirt }
 import ./story
 import ./timetable { Time, noon }
@@ -10,21 +11,21 @@ import ./timetable { Time, noon }
 // the top one shows.
 const template: Str = embed "shirt.txt"
 
-pub fn finale(game: Game) -> List<Text> {
+pub fn finale(game: Game, seats: Seats) -> List<Text> {
   shirt = Shirt.at(game, noon)
-  scores = Player.all.map(player => "{player.title} {shirt.score(player)}").join(", ")
+  scores = seats.scores(player => "{shirt.score(player)}")
   var lines: List<Text> = ["== Noon ".pad_end(78, '=')]
   lines.push("{uncle} stands on the steps of the Ghat, and looks down at his shirt.")
   lines.push("")
-  lines += shirt_report(game, noon) + ["", "Final score: {scores}."]
-  lines += paragraph(verdict(shirt.winners())) + ["Happy Holi!"]
+  lines += shirt_report(game, seats, noon) + ["", "Final score: {scores}."]
+  lines += paragraph(verdict(seats, shirt.winners())) + ["Happy Holi!"]
   lines
 }
 
 // The picture comes last, so that a long list of chains doesn't scroll it away.
-pub fn shirt_report(game: Game, time: Time) -> List<Text> {
+pub fn shirt_report(game: Game, seats: Seats, time: Time) -> List<Text> {
   shirt = Shirt.at(game, time)
-  chains(game, shirt) + [""] + picture(shirt)
+  chains(game, seats, shirt) + [""] + picture(shirt)
 }
 
 fn picture(shirt: Shirt) -> List<Text> {
@@ -48,27 +49,31 @@ fn ink(shirt: Shirt, friend: Friend, depth: Size) -> u8 {
 }
 
 // Lists the marks on each patch from the top down, with their points and their chains.
-fn chains(game: Game, shirt: Shirt) -> List<Text> {
+fn chains(game: Game, seats: Seats, shirt: Shirt) -> List<Text> {
   if shirt.marks.is_empty() { return ["The shirt is spotless."] }
 
   var lines = List<Text>()
   for friend in Friend.all {
     for depth, mark in shirt.layers(friend).reversed() {
       if depth == 0 { lines.push("On the {friend.patch}:") }
-      lines += story.mark_line(game, shirt, mark)
+      lines += story.mark_line(game, seats, shirt, mark)
     }
   }
 
   lines
 }
 
-fn verdict(winners: [Player]) -> Text {
+fn verdict(seats: Seats, winners: [Player]) -> Text {
   match winners {
     [] => "{uncle} wins his bet! He bows, and tips a whole bag of powder over his own head."
-    [:pink] => "You win! {uncle} laughs until he cries, and pays you in hot gujiyas."
-    [rival] => "{rival.title} wins! {uncle} pays up in hot gujiyas, and saves one for you."
+    [winner] if seats.of(winner) is :you =>
+      "You win! {uncle} laughs until he cries, and pays you in hot gujiyas."
+    [winner] => {
+      others = if seats.of(:pink) is :you { "you" } else { "everyone" }
+      "{seats.name(winner)} wins! {uncle} pays up in hot gujiyas, and saves one for {others}."
+    }
     else => {
-      names = listing(winners.map(player => "{player.title}"))
+      names = listing(winners.map(player => seats.name(player)))
       "{names} share the win, and {uncle} buys thandai all round."
     }
   }

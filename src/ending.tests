@@ -10,13 +10,13 @@ test "the ending shows the chain behind each mark" {
   game.play(:wait)
   game.play(:throw(:chitra))
   wait_until(edit game, noon)
-  expect finale(game).join("\n") == expected_ending.trim_end()
+  expect finale(game, Seats()).join("\n") == expected_ending.trim_end()
 }
 
 test "the shirt shows no mark before it lands" {
   game = relay_after([:throw(:asha)])
-  expect shirt_report(game, 6) == shirt_report(relay_after([]), noon)
-  expect shirt_report(game, 6)[0] == "The shirt is spotless."
+  expect shirt_report(game, Seats(), 6) == shirt_report(relay_after([]), Seats(), noon)
+  expect shirt_report(game, Seats(), 6)[0] == "The shirt is spotless."
 }
 
 test "each friend's patch is drawn" {
@@ -25,25 +25,34 @@ test "each friend's patch is drawn" {
 }
 
 test "each way to end has its verdict" {
-  expect verdict([]).starts_with("Uncle Om wins his bet!")
-  expect verdict([:pink]).starts_with("You win!")
-  expect verdict([:blue]).starts_with("Kabir wins!")
-  expect verdict([:pink, :green]).starts_with("You and Meera share the win")
+  expect verdict(Seats(), []).starts_with("Uncle Om wins his bet!")
+  expect verdict(Seats(), [:pink]).starts_with("You win!")
+  expect verdict(Seats(), [:blue]).starts_with("Kabir wins!")
+  expect verdict(Seats(), [:pink, :green]).starts_with("You and Meera share the win")
+}
+
+test "a verdict speaks to you only if You are playing" {
+  expect verdict(Seats(green: "sam"), [:green])
+    == "Sam wins! Uncle Om pays up in hot gujiyas, and saves one for you."
+  expect verdict(Seats("priya"), [:pink])
+    == "Priya wins! Uncle Om pays up in hot gujiyas, and saves one for everyone."
+  expect verdict(Seats("sharp", "sam"), Player.all).starts_with("Tara, Sam and Kabir share the win")
 }
 
 test "the ending shows every mark, the scores and the winners" (seed: Int) {
   var rng = random.new(seed)
   game = samples.draw_game(edit rng, noon)
   shirt = Shirt.at(game, noon)
-  lines = finale(game)
-  (you, meera, kabir) = (shirt.score(:pink), shirt.score(:green), shirt.score(:blue))
+  seats = samples.draw_seats(edit rng)
+  lines = finale(game, seats)
+  score = Player.all.map(player => "{seats.name(player)} {shirt.score(player)}")
   rest: List<Text> = [
-    "Final score: You {you}, Meera {meera}, Kabir {kabir}.",
-    verdict(shirt.winners()),
+    "Final score: {score[0]}, {score[1]}, {score[2]}.",
+    verdict(seats, shirt.winners()),
     "Happy Holi!",
   ]
   expect expected.unwrapped(lines[2..])
-    == expected.unwrapped(expected.shirt_report(game.timetable.scenes, shirt) + rest)
+    == expected.unwrapped(expected.shirt_report(game.timetable.scenes, seats, shirt) + rest)
   expect lines.join("\n").contains(expected.picture(shirt).join("\n"))
 }
 
@@ -52,5 +61,5 @@ test "the ending names everyone who shares the win" {
   wait_until(edit game, 4)
   game.play(:throw(:chitra))
   wait_until(edit game, noon)
-  expect finale(game).any(line => line.starts_with("You and Kabir share the win"))
+  expect finale(game, Seats()).any(line => line.starts_with("You and Kabir share the win"))
 }

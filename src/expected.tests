@@ -3,13 +3,14 @@
 import ./game { Move }
 import ./people { Friend, Player }
 import ./powder { Link, Mark }
+import ./seats { Seats }
 import ./shirt { Shirt }
 import ./timetable { Scene, clock }
 
 // Joins the lines' words by single spaces, so that it doesn't matter where a line was wrapped.
 pub fn unwrapped(lines: [Text]) -> Text { lines.join(" ").words().list().join(" ") }
 
-pub fn deed(scene: Scene, player: Player, move: Move) -> Text {
+pub fn deed(scene: Scene, seats: Seats, player: Player, move: Move) -> Text {
   (verb, rest) = match move {
     :throw(friend) =>
       ("throw", " {player.color} on {friend.title} at the {scene.place_of(friend).title}")
@@ -18,19 +19,20 @@ pub fn deed(scene: Scene, player: Player, move: Move) -> Text {
     :wait => ("wait", "")
   }
 
-  if player is :pink { "You {verb}{rest}." } else { "{player.title} {verb}s{rest}." }
+  name = seats.name(player)
+  if name == "You" { "You {verb}{rest}." } else { "{name} {verb}s{rest}." }
 }
 
 pub fn stop(scenes: [Scene], link: Link) -> Text {
   "{link.friend.title} ({scenes[link.time].place_of(link.friend).title} {clock(link.time)})"
 }
 
-pub fn mark(scenes: [Scene], shirt: Shirt, mark: Mark) -> Text {
+pub fn mark(scenes: [Scene], seats: Seats, shirt: Shirt, mark: Mark) -> Text {
   player = mark.throw.player
   layer = if shirt.is_on_top(mark) { "top" } else { "under" }
   chain = mark.chain.map(link => stop(scenes, link)).join(" > ")
   landing = "shirt ({scenes[mark.time].uncle.title} {clock(mark.time)})"
-  "{layer} {player.color} {shirt.points(mark)} {player.title} > {chain} > {landing}"
+  "{layer} {player.color} {shirt.points(mark)} {seats.name(player)} > {chain} > {landing}"
 }
 
 // The letters a to h show a patch's top mark. Capitals show the one below it, if there is one.
@@ -52,12 +54,12 @@ pub fn picture(shirt: Shirt) -> List<Text> {
   drawn.lines().map(line => "{line}") + ["           @ pink   # green   % blue"]
 }
 
-pub fn shirt_report(scenes: [Scene], shirt: Shirt) -> List<Text> {
+pub fn shirt_report(scenes: [Scene], seats: Seats, shirt: Shirt) -> List<Text> {
   var lines = List<Text>()
   if shirt.marks.is_empty() { lines.push("The shirt is spotless.") }
   for friend in Friend.all.filter(friend => not patch(shirt, friend).is_empty()) {
     lines.push("On the {friend.patch}:")
-    lines += patch(shirt, friend).map(layer => mark(scenes, shirt, layer))
+    lines += patch(shirt, friend).map(layer => mark(scenes, seats, shirt, layer))
   }
 
   lines + picture(shirt)

@@ -4,6 +4,7 @@ import io
 import terminal
 import ./game { Game }
 import ./paint
+import ./seats { Seats }
 import ./session
 import ./setup
 
@@ -22,10 +23,11 @@ fn main() -> u8 {
 }
 
 fn play(morning: Int) {
+  seats = Seats() catch _ { panic("the usual seats are good") }
   var game = Game(setup.morning(morning)), input = io.stdin()
-  show(session.greeting(game, morning))
+  show(session.greeting(game, seats, morning))
   while input.read_line() is some(line) {
-    reply = session.respond(edit game, line.utf8_lossy())
+    reply = session.respond(edit game, seats, line.utf8_lossy())
     show(reply.lines)
     if reply.is_last { return }
   }

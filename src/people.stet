@@ -18,10 +18,10 @@ pub table Friend | title: Str | patch: Str {
 }
 
 // The players take their turns in this order. The ink draws their color on the shirt.
-pub table Player | title: Str | color: Str | ink: u8 {
-  pink           | "You"      | "pink"     | '@'
-  green          | "Meera"    | "green"    | '#'
-  blue           | "Kabir"    | "blue"     | '%'
+pub table Player | color: Str | ink: u8 {
+  pink           | "pink"     | '@'
+  green          | "green"    | '#'
+  blue           | "blue"     | '%'
 }
 
 expect Friend.all.size == friend_count

@@ -1,16 +1,17 @@
 // Shows what a plan would lead to. It plays the plan on a copy of the real game, by the real rules.
 import ./commands
 import ./game { Game, Move }
-import ./people { Friend, Player }
+import ./people { Friend }
 import ./powder { Mark, carrier }
 import ./prose { labeled_items, paragraph }
+import ./seats { Seats }
 import ./shirt { Shirt, top_bonus }
 import ./story
 import ./timetable { clock, noon }
 
 // The plan has a move for each of the coming turns. With no moves, this lists the coming marks.
-pub fn report(game: Game, plan: [Move]) -> List<Text> {
-  if plan.is_empty() { return coming_marks(game) }
+pub fn report(game: Game, seats: Seats, plan: [Move]) -> List<Text> {
+  if plan.is_empty() { return coming_marks(game, seats) }
 
   var planned = copy game, lines: List<Text> = ["Preview, if nobody makes any other move:"]
   for move in plan {
@@ -21,7 +22,7 @@ pub fn report(game: Game, plan: [Move]) -> List<Text> {
     }
 
     played = planned.history[planned.history.size - 1]
-    lines.push("  {time.pad_start(5)}  {story.deed(planned, played)}")
+    lines.push("  {time.pad_start(5)}  {story.deed(planned, seats, played)}")
     while planned.turn != :pink {
       planned.play(:wait) catch _ { panic("a rival can always wait") }
     }
@@ -30,14 +31,14 @@ pub fn report(game: Game, plan: [Move]) -> List<Text> {
   lines
     + changed_walks(game, planned)
     + new_trails(game, planned)
-    + changed_marks(game, planned)
-    + [score_changes(game, planned)]
+    + changed_marks(game, planned, seats)
+    + [score_changes(game, planned, seats)]
 }
 
-fn coming_marks(game: Game) -> List<Text> {
+fn coming_marks(game: Game, seats: Seats) -> List<Text> {
   coming = Shirt.at(game, noon).marks.filter(mark => mark.time > game.now)
   if coming.is_empty() { return ["No color is on its way to the shirt."] }
-  mark_list("These marks will land if nobody changes a walk:", game, coming)
+  mark_list("These marks will land if nobody changes a walk:", game, seats, coming)
     + ["A later throw can cover a top mark, and take {top_bonus} of its points."]
 }
 
@@ -63,31 +64,32 @@ fn new_trails(game: Game, planned: Game) -> List<Text> {
   })
 }
 
-fn changed_marks(game: Game, planned: Game) -> List<Text> {
+fn changed_marks(game: Game, planned: Game, seats: Seats) -> List<Text> {
   before = Shirt.at(game, noon).marks
   after = Shirt.at(planned, noon).marks
   gained = after.filter(mark => not before.has(mark))
   lost = before.filter(mark => not after.has(mark))
   if gained.is_empty() and lost.is_empty() { return ["That changes nothing on the shirt."] }
-  mark_list("New marks:", planned, gained) + mark_list("Marks that no longer land:", game, lost)
+  mark_list("New marks:", planned, seats, gained)
+    + mark_list("Marks that no longer land:", game, seats, lost)
 }
 
-fn mark_list(heading: Str, game: Game, marks: [Mark]) -> List<Text> {
+fn mark_list(heading: Str, game: Game, seats: Seats, marks: [Mark]) -> List<Text> {
   if marks.is_empty() { return [] }
 
   shirt = Shirt.at(game, noon)
   var lines: List<Text> = [heading]
-  for mark in marks { lines += story.mark_line(game, shirt, mark) }
+  for mark in marks { lines += story.mark_line(game, seats, shirt, mark) }
   lines
 }
 
-fn score_changes(game: Game, planned: Game) -> Text {
-  scores = Player.all.map(player => {
+fn score_changes(game: Game, planned: Game, seats: Seats) -> Text {
+  scores = seats.scores(player => {
     score = Shirt.at(planned, noon).score(player)
     change = score - Shirt.at(game, noon).score(player)
     note = if change > 0 { " (+{change})" } else if change < 0 { " ({change})" } else { "" }
-    "{player.title} {score}{note}"
+    "{score}{note}"
   })
 
-  "Score at noon: {scores.join(", ")}."
+  "Score at noon: {scores}."
 }

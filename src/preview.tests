@@ -1,6 +1,7 @@
 import random
 import ./ending
 import ./expected
+import ./people { Player }
 import ./rivals
 import ./samples { relay_after, wait_until }
 import ./session
@@ -8,7 +9,7 @@ import ./setup
 import ./timetable { Scene }
 
 test "a throw's preview shows whom it reaches, its marks and the score" {
-  expect report(relay_after([]), [:throw(:asha)]) == [
+  expect report(relay_after([]), Seats(), [:throw(:asha)]) == [
     "Preview, if nobody makes any other move:",
     "   9:30  You throw pink on Asha at the Pond.",
     "Asha's powder reaches Bilal (Park 10:00), Chitra (Pond 10:30)",
@@ -21,7 +22,7 @@ test "a throw's preview shows whom it reaches, its marks and the score" {
 
 test "a plan's preview shows the changed walk, and the marks that it stops" {
   game = relay_after([:wait, :throw(:asha), :wait])
-  expect report(game, [:wait, :invite(:bilal, :mill)]) == [
+  expect report(game, Seats(), [:wait, :invite(:bilal, :mill)]) == [
     "Preview, if nobody makes any other move:",
     "   9:45  You wait.",
     "  10:00  You invite Bilal down the street to the Mill.",
@@ -34,18 +35,18 @@ test "a plan's preview shows the changed walk, and the marks that it stops" {
 }
 
 test "a plan is refused at its first illegal move" {
-  expect report(relay_after([]), [:wait, :wait, :throw(:dev)]).join(" ")
+  expect report(relay_after([]), Seats(), [:wait, :wait, :throw(:dev)]).join(" ")
     == "\"throw dev\" won't work at 10:00. Dev is too near Uncle Om, who would see you coming."
-  expect report(relay_after([]), List.filled(11, Move.wait))[0]
+  expect report(relay_after([]), Seats(), List.filled(11, Move.wait))[0]
     .starts_with("\"wait\" won't work at 12:00.")
 }
 
 test "with no plan, it lists the marks that have yet to land" {
   var game = relay_after([:throw(:asha), :throw(:dev)])
   wait_until(edit game, 2)
-  expect report(game, []).size == 4 and report(game, [])[1].contains("pink")
+  expect report(game, Seats(), []).size == 4 and report(game, Seats(), [])[1].contains("pink")
   wait_until(edit game, 7)
-  expect report(game, []) == ["No color is on its way to the shirt."]
+  expect report(game, Seats(), []) == ["No color is on its way to the shirt."]
 }
 
 const covering_warning = "A later throw can cover a top mark, and take 3 of its points."
@@ -53,13 +54,13 @@ const covering_warning = "A later throw can cover a top mark, and take 3 of its 
 test "the coming marks don't promise a bonus that a later throw can take" {
   var game = relay_after([:throw(:asha)])
   wait_until(edit game, 4)
-  previewed = report(game, [])
+  previewed = report(game, Seats(), [])
   game.play(:wait)
   game.play(:throw(:chitra))
   wait_until(edit game, noon)
 
   expect previewed[1].starts_with("  top   pink   9  You > Asha")
-  expect ending.finale(game).any(line => line.starts_with("  under pink   6  You > Asha"))
+  expect ending.finale(game, Seats()).any(line => line.starts_with("  under pink   6  You > Asha"))
   expect previewed.last() == covering_warning
 }
 
@@ -98,13 +99,13 @@ test "the ending prints each previewed chain, whatever is thrown afterward" (
   var game = Game(setup.morning(morning))
   play_freely(edit game, opening)
   move = rivals.choose(game)
-  previewed = printed_chains(report(game, [move]))
+  previewed = printed_chains(report(game, Seats(), [move]))
   game.play(move)
-  coming = printed_chains(report(game, []))
+  coming = printed_chains(report(game, Seats(), []))
   play_freely(edit game, later_throws.map(friend => Move.throw(friend)))
 
   expect game.is_over()
-  ended = printed_chains(ending.finale(game))
+  ended = printed_chains(ending.finale(game, Seats()))
   expect ended.size == game.marks_until(noon).size
   for chain in previewed + coming { expect ended.has(chain) }
 }
@@ -119,7 +120,7 @@ test "a preview's layers and points hold on the terms that it prints" (seed: Int
   var rng = random.new(seed), game = samples.draw_game(edit rng, rng.below(noon))
   start = copy game
   size = rng.below(2)
-  lines = report(start, draw_plan(edit rng, edit game, size))
+  lines = report(start, Seats(), draw_plan(edit rng, edit game, size))
 
   // No walk changes, but the players throw unless the preview has ruled that out.
   may_throw = not lines[0].contains("if nobody makes any other move")
@@ -128,7 +129,7 @@ test "a preview's layers and points hold on the terms that it prints" (seed: Int
     game.play(if may_throw and move is :throw(_) { move } else { :wait })
   }
 
-  ended = printed_marks(ending.finale(game))
+  ended = printed_marks(ending.finale(game, Seats()))
   for mark in printed_marks(lines) {
     may_be_covered = mark.starts_with("  top ") and lines.has(covering_warning)
     expect ended.has(mark) or (may_be_covered and ended.has(covered(mark)))
@@ -137,14 +138,14 @@ test "a preview's layers and points hold on the terms that it prints" (seed: Int
 
 test "a later throw is traced on the walks that the plan has changed" {
   // With Asha a turn late, Bilal no longer meets her at the Park.
-  lines = report(relay_after([]), [:sweets(:asha), :throw(:asha)])
+  lines = report(relay_after([]), Seats(), [:sweets(:asha), :throw(:asha)])
   expect lines.has("Asha's powder reaches no other friend.")
-  expect report(relay_after([]), [:wait, :throw(:asha)])
+  expect report(relay_after([]), Seats(), [:wait, :throw(:asha)])
     .has("Asha's powder reaches Bilal (Park 10:00), Chitra (Pond 10:30)")
 }
 
 test "every new mark is listed" {
-  expect report(relay_after([]), [:throw(:asha), :throw(:dev)]).last_items(5) == [
+  expect report(relay_after([]), Seats(), [:throw(:asha), :throw(:dev)]).last_items(5) == [
     "New marks:",
     "  top   pink   5  You > Dev (Bank 9:45) > shirt (Neem 10:00)",
     "  top   pink   9  You > Asha (Pond 9:30) > Bilal (Park 10:00)",
@@ -170,20 +171,20 @@ fn play_out(start: Game, plan: [Move]) -> Outcome {
 }
 
 // Words a plan's preview from what happens when it's played, and when it isn't.
-fn hindsight(start: Game, plan: [Move]) -> List<Text> {
+fn hindsight(start: Game, seats: Seats, plan: [Move]) -> List<Text> {
   without = play_out(start, [])
   actual = play_out(start, plan)
   var lines: List<Text> = ["Preview, if nobody makes any other move:"]
   for turn, move in plan {
     time = start.now + turn
-    lines.push("{clock(time)} {expected.deed(actual.seen[time], :pink, move)}")
+    lines.push("{clock(time)} {expected.deed(actual.seen[time], seats, :pink, move)}")
   }
 
   lines
     + stops_that_differ(without, actual)
     + friends_reached(start, plan, actual)
-    + marks_that_differ(without, actual)
-    + [scores_that_differ(without, actual)]
+    + marks_that_differ(without, actual, seats)
+    + [scores_that_differ(without, actual, seats)]
 }
 
 fn stops_that_differ(without: Outcome, actual: Outcome) -> List<Text> {
@@ -216,25 +217,25 @@ fn friends_reached(start: Game, plan: [Move], actual: Outcome) -> List<Text> {
   lines
 }
 
-fn marks_that_differ(without: Outcome, actual: Outcome) -> List<Text> {
-  lines = marks_only_in(actual, without, "New marks:")
-    + marks_only_in(without, actual, "Marks that no longer land:")
+fn marks_that_differ(without: Outcome, actual: Outcome, seats: Seats) -> List<Text> {
+  lines = marks_only_in(actual, without, seats, "New marks:")
+    + marks_only_in(without, actual, seats, "Marks that no longer land:")
   if lines.is_empty() { ["That changes nothing on the shirt."] } else { lines }
 }
 
-fn marks_only_in(outcome: Outcome, other: Outcome, heading: Str) -> List<Text> {
+fn marks_only_in(outcome: Outcome, other: Outcome, seats: Seats, heading: Str) -> List<Text> {
   var lines = outcome.shirt.marks
     .filter(mark => not other.shirt.marks.has(mark))
-    .map(mark => expected.mark(outcome.seen, outcome.shirt, mark))
+    .map(mark => expected.mark(outcome.seen, seats, outcome.shirt, mark))
   if not lines.is_empty() { lines.insert(0, heading) }
   lines
 }
 
-fn scores_that_differ(without: Outcome, actual: Outcome) -> Text {
+fn scores_that_differ(without: Outcome, actual: Outcome, seats: Seats) -> Text {
   var scores = List<Text>()
   for player in Player.all {
     (before, after) = (without.shirt.score(player), actual.shirt.score(player))
-    var score = "{player.title} {after}"
+    var score = "{seats.name(player)} {after}"
     if after > before { score.add(" (+{after - before})") }
     if after < before { score.add(" (-{before - after})") }
     scores.push(score)
@@ -244,10 +245,13 @@ fn scores_that_differ(without: Outcome, actual: Outcome) -> Text {
 }
 
 // Types a preview, and returns the reply without its prompt.
-fn typed_preview(start: Game, plan: [Move]) -> Text {
+fn typed_preview(start: Game, seats: Seats, plan: [Move]) -> Text {
   var game = copy start
-  reply =
-    session.respond(edit game, "preview {plan.map(move => commands.spelling(move)).join(", ")}")
+  reply = session.respond(
+    edit game,
+    seats,
+    "preview {plan.map(move => commands.spelling(move)).join(", ")}",
+  )
   expected.unwrapped(reply.lines[..reply.lines.size - 1])
 }
 
@@ -272,8 +276,9 @@ fn check_drawn_plan(seed: Int) -> Text {
   size = 1 + rng.below(noon - turns)
   var ahead = copy start
   plan = draw_plan(edit rng, edit ahead, size)
-  printed = typed_preview(start, plan)
-  expect printed == expected.unwrapped(hindsight(start, plan))
+  seats = samples.draw_seats(edit rng)
+  printed = typed_preview(start, seats, plan)
+  expect printed == expected.unwrapped(hindsight(start, seats, plan))
   printed
 }
 
@@ -296,12 +301,13 @@ test "the drawn plans reach every part of a preview" {
 test "with no plan, it lists just the marks that go on to land" (seed: Int) {
   var rng = random.new(seed)
   start = samples.draw_game(edit rng, rng.below(noon))
+  seats = samples.draw_seats(edit rng)
   actual = play_out(start, [])
   landed = Shirt.at(start, start.now).marks
   coming = actual.shirt.marks
     .filter(mark => not landed.has(mark))
-    .map(mark => expected.mark(actual.seen, actual.shirt, mark))
-  expect typed_preview(start, [])
+    .map(mark => expected.mark(actual.seen, seats, actual.shirt, mark))
+  expect typed_preview(start, seats, [])
     == if coming.is_empty() {
       "No color is on its way to the shirt."
     } else {
@@ -317,7 +323,7 @@ test "a plan is refused just where playing it is" (seed: Int) {
   plan = draw_plan(edit rng, edit ahead, size)
   for move in samples.every_move() {
     refusal = ahead.refusal(move) else continue
-    expect typed_preview(start, plan + [move, :invite(:asha, :gate)])
+    expect typed_preview(start, Seats(), plan + [move, :invite(:asha, :gate)])
       == "\"{commands.spelling(move)}\" won't work at {clock(ahead.now)}. {story.excuse(ahead, refusal)}"
   }
 }

@@ -1,7 +1,3 @@
-THE RULES
-  Each turn you, Meera and Kabir make one move each. Then a quarter of an hour
-  passes, everyone follows their posted walk, and those who meet embrace.
-
   Powder stays wet on a friend for three turns. In that time it passes to each
   friend they meet, who carries it for three turns more. One color never stops
   another, and a friend takes each throw only once.

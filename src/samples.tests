@@ -2,6 +2,7 @@
 import random { Rng }
 import ./game { Game, Move, Supply }
 import ./people { Friend, friend_count }
+import ./seats { Seats }
 import ./setup
 import ./timetable { Scene, Scenes, Timetable, noon }
 import ./town { Place }
@@ -66,4 +67,13 @@ pub fn draw_game(edit rng: Rng, turns: Int) -> Game {
   var game = Game(setup.morning(rng.below(9999)))
   while game.now < turns { game.play(draw_move(edit rng, game)) }
   game
+}
+
+// Draws a person or a computer for each color. Some names are as long as they may be.
+pub fn draw_seats(edit rng: Rng) -> Seats {
+  pinks: List<Text?> = [none, "sharp", "gentle", "priya", "parvathi"]
+  greens: List<Text> = ["sharp", "gentle", "sam", "gauranga"]
+  blues: List<Text> = ["sharp", "gentle", "j", "bhagwati"]
+  (pink, green, blue) = (rng.below(pinks.size), rng.below(greens.size), rng.below(blues.size))
+  Seats(pinks[pink], greens[green], blues[blue])
 }

@@ -69,3 +69,8 @@ pub fn Seats.name(self, player: Player) -> Text {
     :sharp | :gentle => computer_name(player)
   }
 }
+
+// Lists a score for each player, always in the order pink, green, blue.
+pub fn Seats.scores(self, score: fn(Player) -> Text) -> Text {
+  Player.all.map(player => "{@name(player)} {score(player)}").join(", ")
+}

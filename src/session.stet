@@ -3,10 +3,11 @@ import ./board
 import ./commands
 import ./ending
 import ./game { Game, Move, Played, Supply }
-import ./people { uncle }
+import ./people { Player, uncle }
 import ./preview
-import ./prose { labeled, paragraph }
+import ./prose { labeled, listing, paragraph }
 import ./rivals
+import ./seats { Seats }
 import ./story
 import ./timetable { clock, noon }
 
@@ -16,12 +17,12 @@ const prompt = "Your move?"
 
 pub data Reply { lines: List<Text>, is_last: Bool = false }
 
-pub fn greeting(game: Game, morning: Int) -> List<Text> {
+pub fn greeting(game: Game, seats: Seats, morning: Int) -> List<Text> {
   bet = "It's Holi, and {uncle} has bet that he can stroll from the Gate to the Ghat by noon with "
     + "his shirt still white. He won't let a player near him. But he'd never refuse a friend's "
     + "embrace, and his friends have all posted their walks..."
   var lines: List<Text> = ["THE LAST WHITE SHIRT, morning {morning}", ""]
-  lines += paragraph(bet) + [""] + help() + [""] + board.overview(game) + [prompt]
+  lines += paragraph(bet) + [""] + help(seats) + [""] + board.overview(game, seats) + [prompt]
   lines
 }
 
@@ -32,7 +33,7 @@ spec fn took_one_turn(before: Game, after: Game, move: Move) -> Bool {
     and after.turn == :pink
 }
 
-pub fn respond(edit game: Game, line: Str) -> Reply {
+pub fn respond(edit game: Game, seats: Seats, line: Str) -> Reply {
   require game.turn == :pink
 
   // A legal move takes one turn. Any other line leaves the game as it was, and only quit ends it.
@@ -44,13 +45,13 @@ pub fn respond(edit game: Game, line: Str) -> Reply {
 
   command = commands.parse(line) catch mistake { return asking_again([mistake.message]) }
   match command {
-    :play(move) => take_turn(edit game, move)
-    :preview(plan) => asking_again(preview.report(game, plan))
+    :play(move) => take_turn(edit game, seats, move)
+    :preview(plan) => asking_again(preview.report(game, seats, plan))
     :meetings => asking_again(board.meetings(game))
-    :look => asking_again(board.overview(game))
-    :shirt => asking_again(ending.shirt_report(game, game.now))
-    :help => asking_again(help())
-    :hint => asking_again(hint(game))
+    :look => asking_again(board.overview(game, seats))
+    :shirt => asking_again(ending.shirt_report(game, seats, game.now))
+    :help => asking_again(help(seats))
+    :hint => asking_again(hint(game, seats))
     :quit => Reply { lines: farewell(), is_last: true }
   }
 }
@@ -59,12 +60,18 @@ pub fn farewell() -> List<Text> { ["You slip away before noon. Happy Holi!"] }
 
 fn asking_again(take lines: List<Text>) -> Reply { Reply { lines: lines + [prompt] } }
 
-fn help() -> List<Text> {
-  "{rules_page}\n{commands_page}".lines().map(line => "{line}")
+fn help(seats: Seats) -> List<Text> {
+  names =
+    Player.all.map(player => if seats.of(player) is :you { "you" } else { seats.name(player) })
+  turns = "Each turn {listing(names)} make one move each. Then a quarter of an hour passes, "
+    + "everyone follows their posted walk, and those who meet embrace."
+  var lines: List<Text> = ["THE RULES"]
+  lines += labeled("  ", turns) + [""]
+  lines + "{rules_page}\n{commands_page}".lines().map(line => "{line}")
 }
 
 // Suggests the move that the computer would make in the player's seat.
-fn hint(game: Game) -> List<Text> {
+fn hint(game: Game, seats: Seats) -> List<Text> {
   move = rivals.choose(game)
   if move is :wait {
     can_spend_later = game.now + 1 < noon and Supply.all.any(supply => game.left(:pink, supply) > 0)
@@ -73,11 +80,11 @@ fn hint(game: Game) -> List<Text> {
   }
 
   var lines: List<Text> = ["Try: {commands.spelling(move)}"]
-  lines + preview.report(game, [move])
+  lines + preview.report(game, seats, [move])
 }
 
 // Makes the player's move and then the rivals', which brings the next quarter of an hour.
-fn take_turn(edit game: Game, move: Move) -> Reply {
+fn take_turn(edit game: Game, seats: Seats, move: Move) -> Reply {
   require game.turn == :pink
   claim if (old game).allows(move) {
     took_one_turn(old game, game, move) and result.is_last == game.is_over()
@@ -94,14 +101,14 @@ fn take_turn(edit game: Game, move: Move) -> Reply {
   }
 
   var lines: List<Text> = [""]
-  for played in game.history[earlier_moves..] { lines.push(story.deed(game, played)) }
+  for played in game.history[earlier_moves..] { lines.push(story.deed(game, seats, played)) }
   lines.push("The clock moves on to {clock(game.now)}.")
   for embrace in story.embraces(game, game.now) { lines += labeled("  ", embrace) }
   lines.push("")
 
   if game.is_over() {
-    return Reply { lines: lines + ending.finale(game), is_last: true }
+    return Reply { lines: lines + ending.finale(game, seats), is_last: true }
   }
 
-  asking_again(lines + board.overview(game))
+  asking_again(lines + board.overview(game, seats))
 }

@@ -3,14 +3,15 @@ import ./game { Game, Played, Refusal }
 import ./people { Friend, uncle }
 import ./powder { Link, Mark, carrier }
 import ./prose { labeled_steps, listing }
+import ./seats { Seats }
 import ./shirt { Shirt }
 import ./timetable { Time, clock }
 
-pub fn deed(game: Game, played: Played) -> Text {
+pub fn deed(game: Game, seats: Seats, played: Played) -> Text {
   player = played.player
   scene = game.timetable.scenes[played.time]
-  who = player.title
-  s = if player is :pink { "" } else { "s" }
+  who = seats.name(player)
+  s = if seats.of(player) is :you { "" } else { "s" }
   match played.move {
     :throw(friend) =>
       "{who} throw{s} {player.color} on {friend.title} at the {scene.place_of(friend).title}."
@@ -75,12 +76,12 @@ fn passes(game: Game, time: Time) -> Map<(Friend, Friend), List<Text>> {
 }
 
 // Gives a mark's points on this shirt, and its chain from the player's throw.
-pub fn mark_line(game: Game, shirt: Shirt, mark: Mark) -> List<Text> {
+pub fn mark_line(game: Game, seats: Seats, shirt: Shirt, mark: Mark) -> List<Text> {
   layer = if shirt.is_on_top(mark) { "top" } else { "under" }
   points = "{shirt.points(mark)}".pad_start(2)
   label = "  {layer.pad_end(6)}{mark.throw.player.color.pad_end(6)}{points}  "
 
-  var steps: List<Text> = [mark.throw.player.title]
+  var steps: List<Text> = [seats.name(mark.throw.player)]
   for link in mark.chain { steps.push("> {stop(game, link)}") }
   steps.push("> shirt ({game.timetable.scenes[mark.time].uncle.title} {clock(mark.time)})")
   labeled_steps(label, steps)

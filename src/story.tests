@@ -4,12 +4,18 @@ import ./timetable { noon }
 
 test "each kind of move is told" {
   game = relay_after([:throw(:asha), :sweets(:dev), :invite(:bilal, :chai), :wait])
-  expect game.history.map(played => deed(game, played)) == [
+  expect game.history.map(played => deed(game, Seats(), played)) == [
     "You throw pink on Asha at the Pond.",
     "Meera keeps Dev at the Bank with sweets.",
     "Kabir invites Bilal down the street to the Chai.",
     "You wait.",
   ]
+}
+
+test "a move is told with its player's name" {
+  game = relay_after([:throw(:asha), :wait])
+  expect game.history.map(played => deed(game, Seats("gentle", "sam"), played))
+    == ["Tara throws pink on Asha at the Pond.", "Sam waits."]
 }
 
 test "embraces are told at their own time" {
