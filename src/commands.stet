@@ -1,6 +1,6 @@
 // Reads a line that the player typed.
 import ./game { Move }
-import ./people { Friend }
+import ./people { Friend, Player }
 import ./town { Place }
 
 pub type Command = play(Move) | preview(List<Move>) | meetings | look | shirt | help | hint | quit
@@ -20,11 +20,13 @@ pub table Mistake | message: Str {
 type Verb = throw | sweets | invite | wait | preview | meetings | look | shirt | help | hint | quit
 
 // These can be left in or out, as in "invite Asha to the Well".
-const filler: List<Text> = ["pink", "on", "at", "to", "the"]
+const filler: List<Text> = ["on", "at", "to", "the"]
 
-pub fn parse(line: Str) -> Command {
+// The player's own color is filler too, as in "throw pink on Asha".
+pub fn parse(line: Str, player: Player) -> Command {
   text = line.lower_ascii().replace("uncle om", "uncle").replace(",", " , ")
-  words = text.words().filter(word => not filler.any(other => other == word))
+  words =
+    text.words().filter(word => word != player.color and not filler.any(other => other == word))
   [first, ..] = words else return :look
   rest = words[1..]
 

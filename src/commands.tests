@@ -1,34 +1,47 @@
-test "every move can be typed" (move: Move) { expect parse(spelling(move)) == :play(move) }
+test "every move can be typed" (move: Move) { expect parse(spelling(move), :pink) == :play(move) }
 
 test "words can be shortened, capitalized or padded out" {
-  expect parse("throw pink on Asha") == :play(:throw(:asha))
-  expect parse("t a") == :play(:throw(:asha))
-  expect parse("  Invite Hari to the WELL ") == :play(:invite(:hari, :well))
-  expect parse("i g gh") == :play(:invite(:gita, :ghat))
-  expect parse("") == :look and parse("q") == :quit
+  expect parse("throw pink on Asha", :pink) == :play(:throw(:asha))
+  expect parse("t a", :pink) == :play(:throw(:asha))
+  expect parse("  Invite Hari to the WELL ", :pink) == :play(:invite(:hari, :well))
+  expect parse("i g gh", :pink) == :play(:invite(:gita, :ghat))
+  expect parse("", :pink) == :look and parse("q", :pink) == :quit
+}
+
+test "a player's own color can be left in, and no other" {
+  (player, named) = (each(Player.all), each(Player.all))
+  if named == player {
+    expect parse("throw {named.color} on asha", player) == :play(:throw(:asha))
+    expect parse("preview throw {named.color} on asha", player) == :preview([:throw(:asha)])
+  } else {
+    expect parse("throw {named.color} on asha", player) fails :throw_usage
+  }
 }
 
 test "a mistake is named" {
-  expect parse("dance") fails :unknown_command
-  expect parse("throw") fails :throw_usage
-  expect parse("sweets asha dev") fails :sweets_usage
-  expect parse("invite asha") fails :invite_usage
-  expect parse("throw zoya") fails :unknown_friend
-  expect parse("throw at Uncle Om") fails :names_uncle
-  expect parse("invite asha moon") fails :unknown_place
-  expect parse("invite asha g") fails :unknown_place  // It could be the Gate or the Ghat.
-  expect parse("wait 3") fails :extra_words
+  expect parse("dance", :pink) fails :unknown_command
+  expect parse("throw", :pink) fails :throw_usage
+  expect parse("sweets asha dev", :pink) fails :sweets_usage
+  expect parse("invite asha", :pink) fails :invite_usage
+  expect parse("throw zoya", :pink) fails :unknown_friend
+  expect parse("throw at Uncle Om", :pink) fails :names_uncle
+  expect parse("invite asha moon", :pink) fails :unknown_place
+  expect parse("invite asha g", :pink) fails :unknown_place  // It could be the Gate or the Ghat.
+  expect parse("wait 3", :pink) fails :extra_words
 }
 
 test "no line causes a panic" (line: Text) {
-  _ = parse(line) catch _ {}
+  _ = parse(line, :pink) catch _ {}
 }
 
 test "every plan can be previewed" (plan: List<Move>) {
-  expect parse("preview {plan.map(move => spelling(move)).join(", ")}") == :preview(plan)
+  expect parse("preview {plan.map(move => spelling(move)).join(", ")}", :pink) == :preview(plan)
 }
 
 test "a plan is made of moves" {
-  expect parse("p t a,w") == :preview([:throw(:asha), :wait])
-  expect parse(each("preview asha", "preview quit", "preview wait,,wait")) fails :preview_usage
+  expect parse("p t a,w", :pink) == :preview([:throw(:asha), :wait])
+  expect parse(
+    each("preview asha", "preview quit", "preview wait,,wait"),
+    :pink,
+  ) fails :preview_usage
 }

@@ -9,7 +9,8 @@ import ./shirt { Shirt, top_bonus }
 import ./story
 import ./timetable { clock, noon }
 
-// The plan has a move for each of the coming turns. With no moves, this lists the coming marks.
+// The plan is for the player whose turn it is, with a move for this turn and each of the next.
+// With no moves, this lists the coming marks.
 pub fn report(game: Game, seats: Seats, plan: [Move]) -> List<Text> {
   if plan.is_empty() { return coming_marks(game, seats) }
 
@@ -23,7 +24,7 @@ pub fn report(game: Game, seats: Seats, plan: [Move]) -> List<Text> {
 
     played = planned.history[planned.history.size - 1]
     lines.push("  {time.pad_start(5)}  {story.deed(planned, seats, played)}")
-    while planned.turn != :pink {
+    while planned.turn != game.turn and not planned.is_over() {
       planned.play(:wait) catch _ { panic("a rival can always wait") }
     }
   }
@@ -56,7 +57,8 @@ fn changed_walks(game: Game, planned: Game) -> List<Text> {
 
 // Says whom each of the plan's throws would color, whether or not that leads to the shirt.
 fn new_trails(game: Game, planned: Game) -> List<Text> {
-  planned.throws_until(noon).filter(throw => throw.time >= game.now).flat_map(throw => {
+  earlier = game.throws_until(noon).size
+  planned.throws_until(noon)[earlier..].flat_map(throw => {
     stops =
       planned.trail_until(throw, noon).chains[1..].map(chain => story.stop(planned, carrier(chain)))
     label = "{throw.friend.title}'s powder reaches "

@@ -4,7 +4,6 @@ import ./expected
 import ./people { Player }
 import ./rivals
 import ./samples { relay_after, wait_until }
-import ./session
 import ./setup
 import ./timetable { Scene }
 
@@ -31,6 +30,18 @@ test "a plan's preview shows the changed walk, and the marks that it stops" {
     "  top   green  9  Meera > Asha (Pond 9:30) > Bilal (Park 10:00)",
     "                  > Chitra (Pond 10:30) > shirt (Dome 11:15)",
     "Score at noon: You 0, Meera 0 (-9), Kabir 0.",
+  ]
+}
+
+test "a plan begins with this turn's move, and leaves out the throws made before it" {
+  expect report(relay_after([:throw(:asha)]), Seats(green: "sam"), [:throw(:dev), :wait]) == [
+    "Preview, if nobody makes any other move:",
+    "   9:30  Sam throws green on Dev at the Bank.",
+    "   9:45  Sam waits.",
+    "Dev's powder reaches no other friend.",
+    "New marks:",
+    "  top   green  5  Sam > Dev (Bank 9:30) > shirt (Neem 10:00)",
+    "Score at noon: You 9, Sam 5 (+5), Kabir 0.",
   ]
 }
 
@@ -117,7 +128,7 @@ fn covered(mark: Str) -> Text {
 }
 
 test "a preview's layers and points hold on the terms that it prints" (seed: Int) {
-  var rng = random.new(seed), game = samples.draw_game(edit rng, rng.below(noon))
+  var rng = random.new(seed), game = samples.draw_game_in_turn(edit rng, rng.below(noon))
   start = copy game
   size = rng.below(2)
   lines = report(start, Seats(), draw_plan(edit rng, edit game, size))
@@ -157,14 +168,14 @@ test "every new mark is listed" {
 // A game that was played to its end, and where everyone stood as each time came.
 data Outcome { game: Game, seen: List<Scene>, shirt: Shirt }
 
-// Makes the plan's moves in your turns. Every other move is to wait.
+// Makes the plan's moves for the player who is next. Every other move is to wait.
 fn play_out(start: Game, plan: [Move]) -> Outcome {
   var game = copy start, seen = copy start.timetable.scenes[..start.now + 1]
   while not game.is_over() {
-    game.play(plan.get(game.now - start.now) else :wait)
-    game.play(:wait)
-    game.play(:wait)
-    seen.push(game.scene())
+    game.play(
+      if game.turn == start.turn { plan.get(game.now - start.now) else :wait } else { :wait }
+    )
+    if game.now == seen.size { seen.push(game.scene()) }
   }
 
   Outcome { game, seen, shirt: Shirt.at(game, game.now) }
@@ -177,7 +188,7 @@ fn hindsight(start: Game, seats: Seats, plan: [Move]) -> List<Text> {
   var lines: List<Text> = ["Preview, if nobody makes any other move:"]
   for turn, move in plan {
     time = start.now + turn
-    lines.push("{clock(time)} {expected.deed(actual.seen[time], seats, :pink, move)}")
+    lines.push("{clock(time)} {expected.deed(actual.seen[time], seats, start.turn, move)}")
   }
 
   lines
@@ -207,7 +218,7 @@ fn friends_reached(start: Game, plan: [Move], actual: Outcome) -> List<Text> {
   for turn, move in plan {
     :throw(friend) = move else continue
     trail =
-      powder.trace(actual.seen, powder.Throw { player: :pink, friend, time: start.now + turn })
+      powder.trace(actual.seen, powder.Throw { player: start.turn, friend, time: start.now + turn })
     links = trail.chains.map(chain => chain[chain.size - 1]).filter(link => link.friend != friend)
     stops = links.map(link => expected.stop(actual.seen, link)).join(", ")
     reached = if links.is_empty() { "no other friend." } else { stops }
@@ -244,25 +255,23 @@ fn scores_that_differ(without: Outcome, actual: Outcome, seats: Seats) -> Text {
   "Score at noon: {scores.join(", ")}."
 }
 
-// Types a preview, and returns the reply without its prompt.
+// Reads a typed preview, and returns its report.
 fn typed_preview(start: Game, seats: Seats, plan: [Move]) -> Text {
-  var game = copy start
-  reply = session.respond(
-    edit game,
-    seats,
-    "preview {plan.map(move => commands.spelling(move)).join(", ")}",
-  )
-  expected.unwrapped(reply.lines[..reply.lines.size - 1])
+  line = "preview {plan.map(move => commands.spelling(move)).join(", ")}"
+  :preview(typed) = commands.parse(line, start.turn) else panic("that's a preview")
+  expected.unwrapped(report(start, seats, typed))
 }
 
-// Draws a legal move for each of your next turns, and plays it while the rivals wait.
+// Draws a legal move for each of the next player's turns, and plays it while the others wait.
 fn draw_plan(edit rng: random.Rng, edit game: Game, turns: Int) -> List<Move> {
   var plan = List<Move>()
   for _ in 0..turns {
     move = samples.draw_move(edit rng, game)
     plan.push(move)
     game.play(move)
-    wait_until(edit game, game.now + 1)
+    for _ in 0..2 {
+      if not game.is_over() { game.play(:wait) }
+    }
   }
 
   plan
@@ -272,7 +281,7 @@ fn draw_plan(edit rng: random.Rng, edit game: Game, turns: Int) -> List<Move> {
 fn check_drawn_plan(seed: Int) -> Text {
   var rng = random.new(seed)
   turns = rng.below(min(1 + rng.below(2 * noon), noon))  // Early turns have more at stake.
-  start = samples.draw_game(edit rng, turns)
+  start = samples.draw_game_in_turn(edit rng, turns)
   size = 1 + rng.below(noon - turns)
   var ahead = copy start
   plan = draw_plan(edit rng, edit ahead, size)
@@ -300,7 +309,7 @@ test "the drawn plans reach every part of a preview" {
 
 test "with no plan, it lists just the marks that go on to land" (seed: Int) {
   var rng = random.new(seed)
-  start = samples.draw_game(edit rng, rng.below(noon))
+  start = samples.draw_game_in_turn(edit rng, rng.below(noon))
   seats = samples.draw_seats(edit rng)
   actual = play_out(start, [])
   landed = Shirt.at(start, start.now).marks
@@ -317,7 +326,7 @@ test "with no plan, it lists just the marks that go on to land" (seed: Int) {
 
 test "a plan is refused just where playing it is" (seed: Int) {
   var rng = random.new(seed)
-  start = samples.draw_game(edit rng, rng.below(noon))
+  start = samples.draw_game_in_turn(edit rng, rng.below(noon))
   size = rng.below(noon - start.now + 1)
   var ahead = copy start
   plan = draw_plan(edit rng, edit ahead, size)

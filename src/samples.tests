@@ -77,3 +77,10 @@ pub fn draw_seats(edit rng: Rng) -> Seats {
   (pink, green, blue) = (rng.below(pinks.size), rng.below(greens.size), rng.below(blues.size))
   Seats(pinks[pink], greens[green], blues[blue])
 }
+
+// Draws a game that has reached that turn, where any of the three may be next to move.
+pub fn draw_game_in_turn(edit rng: Rng, turns: Int) -> Game {
+  var game = draw_game(edit rng, turns)
+  for _ in 0..rng.below(3) { game.play(draw_move(edit rng, game)) }
+  game
+}

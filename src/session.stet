@@ -37,13 +37,14 @@ pub fn respond(edit game: Game, seats: Seats, line: Str) -> Reply {
   require game.turn == :pink
 
   // A legal move takes one turn. Any other line leaves the game as it was, and only quit ends it.
-  claim if commands.parse(line) returns :play(move) and (old game).allows(move) {
+  claim if commands.parse(line, old game.turn) returns :play(move) and (old game).allows(move) {
     took_one_turn(old game, game, move) and result.is_last == game.is_over()
   } else {
-    identical(game, old game) and result.is_last == (commands.parse(line) returns :quit)
+    identical(game, old game)
+      and result.is_last == (commands.parse(line, old game.turn) returns :quit)
   }
 
-  command = commands.parse(line) catch mistake { return asking_again([mistake.message]) }
+  command = commands.parse(line, game.turn) catch mistake { return asking_again([mistake.message]) }
   match command {
     :play(move) => take_turn(edit game, seats, move)
     :preview(plan) => asking_again(preview.report(game, seats, plan))
@@ -70,11 +71,12 @@ fn help(seats: Seats) -> List<Text> {
   lines + "{rules_page}\n{commands_page}".lines().map(line => "{line}")
 }
 
-// Suggests the move that the computer would make in the player's seat.
+// Suggests the move that a sharp computer would make for the player whose turn it is.
 fn hint(game: Game, seats: Seats) -> List<Text> {
   move = rivals.choose(game)
   if move is :wait {
-    can_spend_later = game.now + 1 < noon and Supply.all.any(supply => game.left(:pink, supply) > 0)
+    can_spend_later =
+      game.now + 1 < noon and Supply.all.any(supply => game.left(game.turn, supply) > 0)
     reason = if can_spend_later { " Your supplies may be worth more later." } else { "" }
     return ["Try: wait.{reason}"]
   }

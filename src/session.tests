@@ -132,3 +132,9 @@ test "the rules name the players" {
   expect lines[1].starts_with("  Each turn Parvathi, Gauranga and Bhagwati make one move each.")
   expect lines.all(line => line.size <= 80)
 }
+
+test "a hint is for the player whose turn it is" {
+  game = relay_after([:wait, :wait, :wait, :wait])
+  lines = hint(game, Seats(green: "sam"))
+  expect lines[0] == "Try: throw asha" and lines.has("Score at noon: You 0, Sam 9 (+9), Kabir 0.")
+}
