@@ -15,7 +15,10 @@ pub fn overview(game: Game, seats: Seats) -> List<Text> {
   var lines: List<Text> = [heading]
   lines += town_map(game.scene()) + [""]
   lines += walks(game.timetable, game.now) + [""]
-  lines += standings(game, seats) + wet_friends(game) + watched_friends(game.scene())
+  lines += standings(game, seats)
+    + wet_friends(game)
+    + watched_friends(game.scene())
+    + busy_friends(game)
   lines
 }
 
@@ -109,6 +112,11 @@ fn watched_friends(scene: Scene) -> List<Text> {
   } else {
     labeled("  Too near {uncle} to approach: ", listing(watched))
   }
+}
+
+fn busy_friends(game: Game) -> List<Text> {
+  busy = Friend.all.filter(friend => game.is_busy(friend)).map(friend => "{friend.title}")
+  if busy.is_empty() { [] } else { labeled("  Already approached this turn: ", listing(busy)) }
 }
 
 // Lists the meetings to come, with a row for each time.

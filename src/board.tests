@@ -68,13 +68,13 @@ test "the meetings to come are listed by time" {
   ]
 }
 
-// Draws a legal game, and checks it at the start of each turn.
-fn at_each_turn(seed: Int, check_turn: fn(Game, Seats)) {
+// Draws a legal game, and checks it before each move.
+fn at_each_move(seed: Int, check: fn(Game, Seats)) {
   var rng = random.new(seed), game = samples.draw_game(edit rng, 0)
   seats = samples.draw_seats(edit rng)
   while not game.is_over() {
-    check_turn(game, seats)
-    for _ in 0..3 { game.play(samples.draw_move(edit rng, game)) }
+    check(game, seats)
+    game.play(samples.draw_move(edit rng, game))
   }
 }
 
@@ -90,7 +90,7 @@ fn names_at(scene: Scene, place: Place) -> List<Text> {
 }
 
 test "the overview's map and walks show where everyone is and will be" (seed: Int) {
-  at_each_turn(seed, (game, seats) => {
+  at_each_move(seed, (game, seats) => {
     lines = overview(game, seats)
     expect lines[0].starts_with("== {clock(game.now)}, turn {game.now + 1} of 10 =")
 
@@ -132,7 +132,7 @@ fn wet_until(game: Game, player: Player, friend: Friend) -> Int? {
 }
 
 test "the overview gives the supplies, the scores, and who is wet or out of reach" (seed: Int) {
-  at_each_turn(seed, (game, seats) => {
+  at_each_move(seed, (game, seats) => {
     var wanted = List<Text>()
     for player in Player.all {
       moves = game.history.filter(played => played.player == player).map(played => played.move)
@@ -159,12 +159,17 @@ test "the overview gives the supplies, the scores, and who is wet or out of reac
       wanted.push("Too near Uncle Om to approach: {listing(near)}")
     }
 
+    approached = game.history[3 * game.now..].filter_map(played => played.move.friend()?.title)
+    if not approached.is_empty() {
+      wanted.push("Already approached this turn: {approached.sorted().join(" and ")}")
+    }
+
     expect expected.unwrapped(overview(game, seats)[18..]) == expected.unwrapped(wanted)
   })
 }
 
 test "every meeting to come is listed, and no other" (seed: Int) {
-  at_each_turn(seed, (game, _) => {
+  at_each_move(seed, (game, _) => {
     var wanted = List<Text>()
     for time, scene in game.timetable.scenes {
       places = Place.all.filter(place => names_at(scene, place).size > 1)

@@ -99,7 +99,7 @@ pub fn Game.left(self, player: Player, supply: Supply) -> Int {
   supply.allowance - spent
 }
 
-fn Game.is_busy(self, friend: Friend) -> Bool {
+pub fn Game.is_busy(self, friend: Friend) -> Bool {
   @history.any(played => played.time == @now and played.move.friend() == friend)
 }
 

@@ -1,5 +1,5 @@
 // These tests run the real main on a simulated machine.
-import server/scenarios { becomes_true, run_command, start_command }
+import server/scenarios { CommandResult, becomes_true, run_command, start_command }
 
 fn with_tool(scene: fn()) { scenarios.run(main, autostart: false, scene) }
 
@@ -32,5 +32,29 @@ test "the end of the input is the same as quitting" with scenarios {
     ended = run_command("--morning 7", input: "wait")
     expect ended == run_command("--morning 7", input: "wait\nquit\nwait\n")
     expect ended.exit_code == 0 and ended.stdout.ends_with("Happy Holi!\n")
+  })
+}
+
+test "a bad seat exits with 2, and says why on standard error" with scenarios {
+  with_tool(() => {
+    for seats, why in Map.of_pairs([
+      ("--green asha", "--green can't be a friend's name, a color, Om or You"),
+      ("--green blue", "--green can't be a friend's name, a color, Om or You"),
+      ("--blue you", "--blue can't be a friend's name, a color, Om or You"),
+      ("--pink om", "--pink can't be a friend's name, a color, Om or You"),
+      ("--pink r2d2", "--pink has to be sharp, gentle or a name of 1 to 8 letters, A to Z"),
+      ("--pink annapurna", "--pink has to be sharp, gentle or a name of 1 to 8 letters, A to Z"),
+      (`--pink ""`, "--pink has to be sharp, gentle or a name of 1 to 8 letters, A to Z"),
+      ("--pink sam --blue SAM", "--pink has the same name as another player"),
+      ("--pink meera", "--pink has the same name as another player"),
+    ]) {
+      expect run_command(seats) == CommandResult { exit_code: 2, stderr: "white-shirt: {why}\n" }
+    }
+  })
+}
+
+test "a person may have the name of a computer that isn't playing" with scenarios {
+  with_tool(() => {
+    expect run_command("--pink meera --green sam").stdout.contains("\nMeera, your move?\n")
   })
 }

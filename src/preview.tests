@@ -4,6 +4,7 @@ import ./expected
 import ./people { Player }
 import ./rivals
 import ./samples { relay_after, wait_until }
+import ./session { Session }
 import ./setup
 import ./timetable { Scene }
 
@@ -255,11 +256,11 @@ fn scores_that_differ(without: Outcome, actual: Outcome, seats: Seats) -> Text {
   "Score at noon: {scores.join(", ")}."
 }
 
-// Reads a typed preview, and returns its report.
+// Types a preview, and returns the reply without its prompt.
 fn typed_preview(start: Game, seats: Seats, plan: [Move]) -> Text {
-  line = "preview {plan.map(move => commands.spelling(move)).join(", ")}"
-  :preview(typed) = commands.parse(line, start.turn) else panic("that's a preview")
-  expected.unwrapped(report(start, seats, typed))
+  var session = Session(seats, start)
+  reply = session.respond("preview {plan.map(move => commands.spelling(move)).join(", ")}")
+  expected.unwrapped(reply.lines[..reply.lines.size - 1])
 }
 
 // Draws a legal move for each of the next player's turns, and plays it while the others wait.
@@ -285,7 +286,7 @@ fn check_drawn_plan(seed: Int) -> Text {
   size = 1 + rng.below(noon - turns)
   var ahead = copy start
   plan = draw_plan(edit rng, edit ahead, size)
-  seats = samples.draw_seats(edit rng)
+  seats = samples.draw_seats_asking(edit rng, start.turn)
   printed = typed_preview(start, seats, plan)
   expect printed == expected.unwrapped(hindsight(start, seats, plan))
   printed
@@ -310,7 +311,7 @@ test "the drawn plans reach every part of a preview" {
 test "with no plan, it lists just the marks that go on to land" (seed: Int) {
   var rng = random.new(seed)
   start = samples.draw_game_in_turn(edit rng, rng.below(noon))
-  seats = samples.draw_seats(edit rng)
+  seats = samples.draw_seats_asking(edit rng, start.turn)
   actual = play_out(start, [])
   landed = Shirt.at(start, start.now).marks
   coming = actual.shirt.marks
@@ -330,9 +331,10 @@ test "a plan is refused just where playing it is" (seed: Int) {
   size = rng.below(noon - start.now + 1)
   var ahead = copy start
   plan = draw_plan(edit rng, edit ahead, size)
+  seats = samples.draw_seats_asking(edit rng, start.turn)
   for move in samples.every_move() {
     refusal = ahead.refusal(move) else continue
-    expect typed_preview(start, Seats(), plan + [move, :invite(:asha, :gate)])
+    expect typed_preview(start, seats, plan + [move, :invite(:asha, :gate)])
       == "\"{commands.spelling(move)}\" won't work at {clock(ahead.now)}. {story.excuse(ahead, refusal)}"
   }
 }

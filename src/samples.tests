@@ -1,7 +1,7 @@
 // A hand-made morning for the tests, and ways to play drawn games.
 import random { Rng }
 import ./game { Game, Move, Supply }
-import ./people { Friend, friend_count }
+import ./people { Friend, Player, friend_count }
 import ./seats { Seats }
 import ./setup
 import ./timetable { Scene, Scenes, Timetable, noon }
@@ -83,4 +83,12 @@ pub fn draw_game_in_turn(edit rng: Rng, turns: Int) -> Game {
   var game = draw_game(edit rng, turns)
   for _ in 0..rng.below(3) { game.play(draw_move(edit rng, game)) }
   game
+}
+
+// Draws seats with a person in that color.
+pub fn draw_seats_asking(edit rng: Rng, player: Player) -> Seats {
+  loop {
+    seats = draw_seats(edit rng)
+    if seats.is_person(player) { return seats }
+  }
 }

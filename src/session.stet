@@ -1,65 +1,87 @@
-// Answers each line that the player types with the lines to print.
+// Runs a morning at one keyboard. It answers each line that's typed with the lines to print.
 import ./board
 import ./commands
 import ./ending
 import ./game { Game, Move, Played, Supply }
+import ./gentle
 import ./people { Player, uncle }
 import ./preview
 import ./prose { labeled, listing, paragraph }
 import ./rivals
 import ./seats { Seats }
 import ./story
-import ./timetable { clock, noon }
+import ./timetable { noon }
 
 const rules_page: Str = embed "rules.txt"
 const commands_page: Str = embed "commands.txt"
-const prompt = "Your move?"
 
 pub data Reply { lines: List<Text>, is_last: Bool = false }
 
-pub fn greeting(game: Game, seats: Seats, morning: Int) -> List<Text> {
+pub type Session { seats: Seats, pub readonly game: Game }
+
+pub fn Session.new(take seats: Seats, take game: Game) -> Session { Session { seats, game } }
+
+pub fn greeting(seats: Seats, morning: Int) -> List<Text> {
   bet = "It's Holi, and {uncle} has bet that he can stroll from the Gate to the Ghat by noon with "
     + "his shirt still white. He won't let a player near him. But he'd never refuse a friend's "
     + "embrace, and his friends have all posted their walks..."
   var lines: List<Text> = ["THE LAST WHITE SHIRT, morning {morning}", ""]
-  lines += paragraph(bet) + [""] + help(seats) + [""] + board.overview(game, seats) + [prompt]
-  lines
+  lines + paragraph(bet) + [""] + help(seats)
 }
 
-// You made that move, each rival made one, and it's your turn again.
-spec fn took_one_turn(before: Game, after: Game, move: Move) -> Bool {
-  (before.history + [Played { player: :pink, time: before.now, move }]).is_prefix_of(after.history)
-    and after.now == before.now + 1
-    and after.turn == :pink
+fn Session.asks(self, player: Player) -> Bool { @seats.is_person(player) }
+
+// The game went on from those moves until noon or the next person to ask, and moved no such person.
+spec fn played_on(moves: [Played], after: Session) -> Bool {
+  history = after.game.history
+  moves.is_prefix_of(history)
+    and (after.game.now == noon or after.asks(after.game.turn))
+    and every at in moves.size..history.size { not after.asks(history[at].player) }
 }
 
-pub fn respond(edit game: Game, seats: Seats, line: Str) -> Reply {
-  require game.turn == :pink
+// The person who was asked made that move, and the game went on from there.
+spec fn took_one_turn(before: Game, after: Session, move: Move) -> Bool {
+  played_on(before.history + [Played { player: before.turn, time: before.now, move }], after)
+}
+
+// Plays until somebody has to be asked.
+pub fn Session.begin(edit self) -> Reply {
+  claim played_on(old @game.history, self) and result.is_last == @game.is_over()
+
+  @play_on(told: @game.history.size)
+}
+
+pub fn Session.respond(edit self, line: Str) -> Reply {
+  require @asks(@game.turn)
+  claim @seats == old @seats
 
   // A legal move takes one turn. Any other line leaves the game as it was, and only quit ends it.
-  claim if commands.parse(line, old game.turn) returns :play(move) and (old game).allows(move) {
-    took_one_turn(old game, game, move) and result.is_last == game.is_over()
+  claim if commands.parse(line, old @game.turn) returns :play(move) and (old @game).allows(move) {
+    took_one_turn(old @game, self, move) and result.is_last == @game.is_over()
   } else {
-    identical(game, old game)
-      and result.is_last == (commands.parse(line, old game.turn) returns :quit)
+    identical(self, old self)
+      and result.is_last == (commands.parse(line, old @game.turn) returns :quit)
   }
 
-  command = commands.parse(line, game.turn) catch mistake { return asking_again([mistake.message]) }
+  command = commands.parse(line, @game.turn) catch mistake { return @asking([mistake.message]) }
   match command {
-    :play(move) => take_turn(edit game, seats, move)
-    :preview(plan) => asking_again(preview.report(game, seats, plan))
-    :meetings => asking_again(board.meetings(game))
-    :look => asking_again(board.overview(game, seats))
-    :shirt => asking_again(ending.shirt_report(game, seats, game.now))
-    :help => asking_again(help(seats))
-    :hint => asking_again(hint(game, seats))
+    :play(move) => @take_turn(move)
+    :preview(plan) => @asking(preview.report(@game, @seats, plan))
+    :meetings => @asking(board.meetings(@game))
+    :look => @asking(board.overview(@game, @seats))
+    :shirt => @asking(ending.shirt_report(@game, @seats, @game.now))
+    :help => @asking(help(@seats))
+    :hint => @asking(hint(@game, @seats))
     :quit => Reply { lines: farewell(), is_last: true }
   }
 }
 
 pub fn farewell() -> List<Text> { ["You slip away before noon. Happy Holi!"] }
 
-fn asking_again(take lines: List<Text>) -> Reply { Reply { lines: lines + [prompt] } }
+fn Session.asking(self, take lines: List<Text>) -> Reply {
+  prompt = if @seats.of(@game.turn) is :person(name) { "{name}, your move?" } else { "Your move?" }
+  Reply { lines: lines + [prompt] }
+}
 
 fn help(seats: Seats) -> List<Text> {
   names =
@@ -85,32 +107,37 @@ fn hint(game: Game, seats: Seats) -> List<Text> {
   lines + preview.report(game, seats, [move])
 }
 
-// Makes the player's move and then the rivals', which brings the next quarter of an hour.
-fn take_turn(edit game: Game, seats: Seats, move: Move) -> Reply {
-  require game.turn == :pink
-  claim if (old game).allows(move) {
-    took_one_turn(old game, game, move) and result.is_last == game.is_over()
+fn Session.take_turn(edit self, move: Move) -> Reply {
+  claim @seats == old @seats
+  claim if (old @game).allows(move) {
+    took_one_turn(old @game, self, move) and result.is_last == @game.is_over()
   } else {
-    identical(game, old game) and not result.is_last
+    identical(self, old self) and not result.is_last
   }
 
-  earlier_moves = game.history.size
-  game.play(move) catch refusal { return asking_again(paragraph(story.excuse(game, refusal))) }
-  while game.turn != :pink {
-    invariant game.now == old game.now + if game.turn == :pink { 1 } else { 0 }
+  told = @game.history.size
+  @game.play(move) catch refusal { return @asking(paragraph(story.excuse(@game, refusal))) }
+  @play_on(told)
+}
 
-    game.play(rivals.choose(game)) catch _ { panic("a rival only chooses legal moves") }
+// Moves for those who aren't asked, and tells what has happened since the first `told` moves.
+fn Session.play_on(edit self, told: Size) -> Reply {
+  claim @seats == old @seats
+  claim played_on(old @game.history, self) and result.is_last == @game.is_over()
+
+  while not @game.is_over() and not @asks(@game.turn) {
+    @game.play(@unasked_move()) catch _ { panic("a computer only chooses legal moves") }
   }
 
   var lines: List<Text> = [""]
-  for played in game.history[earlier_moves..] { lines.push(story.deed(game, seats, played)) }
-  lines.push("The clock moves on to {clock(game.now)}.")
-  for embrace in story.embraces(game, game.now) { lines += labeled("  ", embrace) }
-  lines.push("")
-
-  if game.is_over() {
-    return Reply { lines: lines + ending.finale(game, seats), is_last: true }
+  lines += story.since(@game, @seats, told)
+  if @game.is_over() {
+    return Reply { lines: lines + ending.finale(@game, @seats), is_last: true }
   }
 
-  asking_again(lines + board.overview(game, seats))
+  @asking(lines + board.overview(@game, @seats))
+}
+
+fn Session.unasked_move(self) -> Move {
+  if @seats.of(@game.turn) is :gentle { gentle.choose(@game) } else { rivals.choose(@game) }
 }

@@ -3,63 +3,77 @@ import ./expected
 import ./samples { relay_after }
 import ./setup
 import ./shirt { Shirt }
+import ./timetable { clock }
+
+const prompt = "Your move?"
+
+// Seats you and two sharp computers at the relay, after these moves.
+fn alone_after(moves: [Move]) -> Session { Session(Seats(), relay_after(moves)) }
 
 test "a move is followed by the rivals', and then by the next turn" {
-  var game = relay_after([])
-  reply = respond(edit game, Seats(), "throw asha")
-  expect game.now == 1 and game.history.map(played => played.player) == [:pink, :green, :blue]
+  var session = alone_after([])
+  reply = session.respond("throw asha")
+  expect session.game.now == 1
+  expect session.game.history.map(played => played.player) == [:pink, :green, :blue]
   expect reply.lines[1] == "You throw pink on Asha at the Pond."
   expect reply.lines.has("The clock moves on to 9:45.") and reply.lines.last() == "Your move?"
 }
 
 test "only a legal move takes a turn" {
-  var game = relay_after([])
+  var session = alone_after([])
   looking = ["", "look", "help", "hint", "meetings", "shirt", "preview", "preview sweets asha"]
   mistaken = ["dance", "throw om", "invite asha gate"]
-  reply = respond(edit game, Seats(), each(looking[..] + mistaken[..]))
-  expect game.history.is_empty() and game.timetable.scenes == samples.relay().scenes
+  reply = session.respond(each(looking[..] + mistaken[..]))
+  expect session.game.history.is_empty() and session.game.timetable.scenes == samples.relay().scenes
   expect not reply.is_last and reply.lines.last() == "Your move?"
 }
 
 test "the tenth turn is the last" {
-  var game = relay_after([])
-  for _ in 0..9 { expect not respond(edit game, Seats(), "wait").is_last }
-  expect respond(edit game, Seats(), "wait").is_last
+  var session = alone_after([])
+  for _ in 0..9 { expect not session.respond("wait").is_last }
+  expect session.respond("wait").is_last
 }
 
 test "a hint names a move, and previews it" {
-  var game = relay_after([:wait, :wait, :wait])
-  lines = respond(edit game, Seats(), "hint").lines
+  var session = alone_after([:wait, :wait, :wait])
+  lines = session.respond("hint").lines
   expect lines[0] == "Try: throw asha" and lines.has("Score at noon: You 9 (+9), Meera 0, Kabir 0.")
 }
 
 test "the last turn's hint doesn't tell you to save your supplies" {
-  var game = relay_after([])
-  samples.wait_until(edit game, 9)
-  expect respond(edit game, Seats(), "hint").lines == ["Try: wait.", prompt]
+  var session = alone_after([])
+  samples.wait_until(edit session.game, 9)
+  expect session.respond("hint").lines == ["Try: wait.", prompt]
 }
 
 test "a hint to wait speaks of later just when you'll have a turn and something to spend" (
   seed: Int,
 ) {
-  var rng = random.new(seed), game = samples.draw_game(edit rng, rng.below(10))
+  var rng = random.new(seed), game = samples.draw_game_in_turn(edit rng, rng.below(10))
+  seats = samples.draw_seats_asking(edit rng, game.turn)
   while not game.is_over() {
-    advice = respond(edit game, Seats(), "hint").lines[0]
+    var session = Session(seats, game)
+    advice = session.respond("hint").lines[0]
     if advice.starts_with("Try: wait") {
-      spent = game.history.count(played => played.player is :pink and played.move != :wait)
+      spent = game.history.count(played => played.player == game.turn and played.move != :wait)
       expect advice.contains("later") == (game.now < 9 and spent < 3 + 2 + 2)
     }
 
-    for _ in 0..3 { game.play(samples.draw_move(edit rng, game)) }
+    for _ in 0..3 {
+      if not game.is_over() { game.play(samples.draw_move(edit rng, game)) }
+    }
   }
 }
 
 test "every line of a game fits in 80 columns" {
   morning = each(1..=6)
-  var game = Game(setup.morning(morning)), lines = greeting(game, Seats(), morning)
-  while not game.is_over() {
-    for line in ["meetings", "hint", "preview", "shirt", commands.spelling(rivals.choose(game))] {
-      lines += respond(edit game, Seats(), line).lines
+  seats = if each(false, true) { Seats("parvathi", "gauranga", "bhagwati") } else { Seats() }
+  var session = Session(seats, Game(setup.morning(morning)))
+  var lines = greeting(seats, morning) + session.begin().lines
+  while not session.game.is_over() {
+    move = commands.spelling(rivals.choose(session.game))
+    for line in ["meetings", "hint", "preview", "shirt", move] {
+      lines += session.respond(line).lines
     }
   }
 
@@ -67,61 +81,69 @@ test "every line of a game fits in 80 columns" {
 }
 
 test "the shirt command shows a mark from the time that it lands" {
-  var game = relay_after([:throw(:asha)])
-  samples.wait_until(edit game, 6)
-  expect respond(edit game, Seats(), "shirt").lines[0] == "The shirt is spotless."
-  samples.wait_until(edit game, 7)
-  expect respond(edit game, Seats(), "shirt").lines[0] == "On the right shoulder:"
+  var session = alone_after([:throw(:asha)])
+  samples.wait_until(edit session.game, 6)
+  expect session.respond("shirt").lines[0] == "The shirt is spotless."
+  samples.wait_until(edit session.game, 7)
+  expect session.respond("shirt").lines[0] == "On the right shoulder:"
 }
 
 test "the shirt command shows the shirt as it is now" (seed: Int) {
   var rng = random.new(seed), game = samples.draw_game(edit rng, 0)
   while not game.is_over() {
     // These are only the scenes that have happened, so no later mark can be expected.
-    wanted = expected.shirt_report(
-      game.timetable.scenes[..game.now + 1],
-      Seats(),
-      Shirt.at(game, game.now),
-    )
-    expect expected.unwrapped(respond(edit game, Seats(), "shirt").lines)
+    scenes = game.timetable.scenes[..game.now + 1]
+    wanted = expected.shirt_report(scenes, Seats(), Shirt.at(game, game.now))
+    var session = Session(Seats(), game)
+    expect expected.unwrapped(session.respond("shirt").lines)
       == expected.unwrapped(wanted + ["Your move?"])
     for _ in 0..3 { game.play(samples.draw_move(edit rng, game)) }
   }
 }
 
-test "a turn's reply tells the three moves, the embraces and what comes next" (seed: Int) {
+// Makes a move, and tells it as it happens, with the embraces if it ends the turn.
+fn tell(edit game: Game, seats: Seats, move: Move) -> List<Text> {
+  var lines: List<Text> = [expected.deed(game.scene(), seats, game.turn, move)]
+  game.play(move)
+  if game.history.size % 3 != 0 { return lines }
+  lines + ["The clock moves on to {clock(game.now)}."] + story.embraces(game, game.now)
+}
+
+test "each reply tells the moves and embraces not yet told, and what comes next" (seed: Int) {
   var rng = random.new(seed), game = samples.draw_game(edit rng, 0)
+  seats = samples.draw_seats(edit rng)
+  var session = Session(seats, game), reply = session.begin(), wanted = List<Text>()
   while not game.is_over() {
-    var after = copy game, wanted = List<Text>()
-    yours = samples.draw_move(edit rng, game)
-    for player in Player.all {
-      move = if player is :pink { yours } else { rivals.choose(after) }
-      wanted.push(expected.deed(game.scene(), Seats(), player, move))
-      after.play(move)
+    move = match seats.of(game.turn) {
+      :sharp => rivals.choose(game)
+      :gentle => gentle.choose(game)
+      :you | :person(_) => {
+        asked = "{seats.name(game.turn)}, your move?".replace("You, your", "Your")
+        expect session.game.history == game.history and not reply.is_last
+        expect expected.unwrapped(reply.lines)
+          == expected.unwrapped(wanted + board.overview(game, seats) + [asked])
+
+        typed = samples.draw_move(edit rng, game)
+        reply = session.respond(commands.spelling(typed))
+        wanted.clear()
+        typed
+      }
     }
 
-    wanted.push("The clock moves on to {clock(after.now)}.")
-    wanted += story.embraces(after, after.now)
-    wanted += if after.is_over() {
-      ending.finale(after, Seats())
-    } else {
-      board.overview(after, Seats()) + [prompt]
-    }
-
-    reply = respond(edit game, Seats(), commands.spelling(yours))
-    expect game.history == after.history
-    expect expected.unwrapped(reply.lines) == expected.unwrapped(wanted)
+    wanted += tell(edit game, seats, move)
   }
+
+  expect session.game.history == game.history and reply.is_last
+  expect expected.unwrapped(reply.lines) == expected.unwrapped(wanted + ending.finale(game, seats))
 }
 
 test "each command that takes no turn gives its own page" {
-  var game = relay_after([:wait, :wait, :wait])
-  expect respond(edit game, Seats(), "look").lines == board.overview(game, Seats()) + [prompt]
-  expect respond(edit game, Seats(), "meetings").lines == board.meetings(game) + [prompt]
-  expect respond(edit game, Seats(), "help").lines[0] == "THE RULES"
-  expect respond(edit game, Seats(), "hint").lines[1..]
-    == respond(edit game, Seats(), "preview throw asha").lines
-  expect respond(edit game, Seats(), "throw esha").lines
+  var session = alone_after([:wait, :wait, :wait])
+  expect session.respond("look").lines == board.overview(session.game, Seats()) + [prompt]
+  expect session.respond("meetings").lines == board.meetings(session.game) + [prompt]
+  expect session.respond("help").lines[0] == "THE RULES"
+  expect session.respond("hint").lines[1..] == session.respond("preview throw asha").lines
+  expect session.respond("throw esha").lines
     == ["Esha is too near Uncle Om, who would see you coming.", prompt]
 }
 
@@ -137,4 +159,20 @@ test "a hint is for the player whose turn it is" {
   game = relay_after([:wait, :wait, :wait, :wait])
   lines = hint(game, Seats(green: "sam"))
   expect lines[0] == "Try: throw asha" and lines.has("Score at noon: You 0, Sam 9 (+9), Kabir 0.")
+}
+
+test "friends are asked in turn, and a refused move asks the same one again" {
+  var session = Session(Seats("priya", "SAM", "jo"), Game(setup.morning(12)))
+  expect session.begin().lines.last() == "Priya, your move?"
+  expect session.respond("throw hari").lines.last_items(2)
+    == ["  Already approached this turn: Hari", "Sam, your move?"]
+  expect session.respond("throw hari").lines
+    == ["Hari is busy with another player this turn.", "Sam, your move?"]
+  expect session.game.left(:green, :powder) == 3
+
+  lines = session.respond("preview throw asha, invite chitra hall").lines
+  expect lines[1] == "   9:30  Sam throws green on Asha at the Fort."
+  expect lines[2] == "   9:45  Sam invites Chitra down the street to the Hall."
+  expect lines.last_items(2)
+    == ["Score at noon: Priya 16 (+16), Sam 31 (+31), Jo 0.", "Sam, your move?"]
 }

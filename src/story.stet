@@ -2,10 +2,28 @@
 import ./game { Game, Played, Refusal }
 import ./people { Friend, uncle }
 import ./powder { Link, Mark, carrier }
-import ./prose { labeled_steps, listing }
+import ./prose { labeled, labeled_steps, listing }
 import ./seats { Seats }
 import ./shirt { Shirt }
 import ./timetable { Time, clock }
+
+// Tells the moves after the first `told`, and the embraces that followed each turn. A blank line
+// ends each turn's part.
+pub fn since(game: Game, seats: Seats, told: Size) -> List<Text> {
+  var lines = List<Text>()
+  for turn in game.history[told..].chunks_by(played => played.time) {
+    lines += turn.map(played => deed(game, seats, played))
+    next = turn[0].time + 1
+    if next <= game.now {
+      lines.push("The clock moves on to {clock(next)}.")
+      for embrace in embraces(game, next) { lines += labeled("  ", embrace) }
+    }
+
+    lines.push("")
+  }
+
+  lines
+}
 
 pub fn deed(game: Game, seats: Seats, played: Played) -> Text {
   player = played.player
