@@ -3,7 +3,16 @@ import ./game { Move }
 import ./people { Friend, Player }
 import ./town { Place }
 
-pub type Command = play(Move) | preview(List<Move>) | meetings | look | shirt | help | hint | quit
+pub type Command =
+  | play(Move)
+  | done
+  | preview(List<Move>)
+  | meetings
+  | look
+  | shirt
+  | help
+  | hint
+  | quit
 
 pub table Mistake | message: Str {
   unknown_command | "That isn't a command. Type help to list them."
@@ -17,7 +26,19 @@ pub table Mistake | message: Str {
   extra_words     | "That command takes no other words."
 }
 
-type Verb = throw | sweets | invite | wait | preview | meetings | look | shirt | help | hint | quit
+type Verb =
+  | throw
+  | sweets
+  | invite
+  | wait
+  | done
+  | preview
+  | meetings
+  | look
+  | shirt
+  | help
+  | hint
+  | quit
 
 // These can be left in or out, as in "invite Asha to the Well".
 const filler: List<Text> = ["on", "at", "to", "the"]
@@ -32,6 +53,7 @@ pub fn parse(line: Str, player: Player) -> Command {
 
   match parse_verb(first) {
     :throw | :sweets | :invite | :wait => :play(parse_move(words))
+    :done => alone(:done, rest)
     :preview if rest.is_empty() => :preview([])
     :preview => :preview(rest.split_where(word => word == ",").map(move => parse_move(move)))
     :meetings => alone(:meetings, rest)

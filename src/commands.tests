@@ -45,3 +45,9 @@ test "a plan is made of moves" {
     :pink,
   ) fails :preview_usage
 }
+
+test "done is a command by itself, and not a move in a plan" {
+  expect parse(each("done", "DONE", "d"), :blue) == :done
+  expect parse("done asha", :blue) fails :extra_words
+  expect parse(each("preview done", "preview wait, done"), :blue) fails :preview_usage
+}

@@ -3,6 +3,7 @@ MOVES
   sweets asha         keep her where she is, so that her walk runs a turn late
   invite asha well    send her one street to the Well, then back to her walk
   wait                let the turn go by
+  done                wait now, and for the rest of the morning
 THESE TAKE NO TURN
   preview throw asha  see what a move would do; alone, lists the coming marks
   preview throw asha, wait, sweets dev      the same for your next few turns

@@ -58,3 +58,11 @@ test "a person may have the name of a computer that isn't playing" with scenario
     expect run_command("--pink meera --green sam").stdout.contains("\nMeera, your move?\n")
   })
 }
+
+test "done leaves the morning to two gentle computers" with scenarios {
+  with_tool(() => {
+    ended = run_command("--morning 12 --green gentle --blue Gentle", input: "done\n")
+    expect ended.exit_code == 0 and ended.stdout.count("Your move?") == 1
+    expect ended.stdout.contains("\nFinal score: You 0, Meera 20, Kabir 39.\n")
+  })
+}

@@ -17,7 +17,11 @@ const commands_page: Str = embed "commands.txt"
 
 pub data Reply { lines: List<Text>, is_last: Bool = false }
 
-pub type Session { seats: Seats, pub readonly game: Game }
+pub type Session {
+  seats: Seats,
+  pub readonly game: Game,
+  done: List<Player> = [],  // These people wait for the rest of the morning.
+}
 
 pub fn Session.new(take seats: Seats, take game: Game) -> Session { Session { seats, game } }
 
@@ -29,14 +33,19 @@ pub fn greeting(seats: Seats, morning: Int) -> List<Text> {
   lines + paragraph(bet) + [""] + help(seats)
 }
 
-fn Session.asks(self, player: Player) -> Bool { @seats.is_person(player) }
+fn Session.asks(self, player: Player) -> Bool { @seats.is_person(player) and not @done.has(player) }
 
 // The game went on from those moves until noon or the next person to ask, and moved no such person.
+// Those who are done only waited.
 spec fn played_on(moves: [Played], after: Session) -> Bool {
   history = after.game.history
   moves.is_prefix_of(history)
     and (after.game.now == noon or after.asks(after.game.turn))
-    and every at in moves.size..history.size { not after.asks(history[at].player) }
+    and every at in moves.size..history.size {
+      played = history[at]
+      after.seats.of(played.player) is :sharp | :gentle
+        or (after.done.has(played.player) and played.move is :wait)
+    }
 }
 
 // The person who was asked made that move, and the game went on from there.
@@ -52,12 +61,19 @@ pub fn Session.begin(edit self) -> Reply {
 }
 
 pub fn Session.respond(edit self, line: Str) -> Reply {
-  require @asks(@game.turn)
+  require @asks(@game.turn) and not @game.is_over()
   claim @seats == old @seats
 
-  // A legal move takes one turn. Any other line leaves the game as it was, and only quit ends it.
+  // A legal move takes the asked person's turn, and so does `done`, which is for that person alone.
+  // Any other line leaves the game as it was, and only quit ends it.
   claim if commands.parse(line, old @game.turn) returns :play(move) and (old @game).allows(move) {
-    took_one_turn(old @game, self, move) and result.is_last == @game.is_over()
+    took_one_turn(old @game, self, move)
+      and @done == old @done
+      and result.is_last == @game.is_over()
+  } else if commands.parse(line, old @game.turn) returns :done {
+    took_one_turn(old @game, self, :wait)
+      and @done == old @done + [old @game.turn]
+      and result.is_last == @game.is_over()
   } else {
     identical(self, old self)
       and result.is_last == (commands.parse(line, old @game.turn) returns :quit)
@@ -66,6 +82,10 @@ pub fn Session.respond(edit self, line: Str) -> Reply {
   command = commands.parse(line, @game.turn) catch mistake { return @asking([mistake.message]) }
   match command {
     :play(move) => @take_turn(move)
+    :done => {
+      @done.push(@game.turn)
+      @take_turn(:wait)
+    }
     :preview(plan) => @asking(preview.report(@game, @seats, plan))
     :meetings => @asking(board.meetings(@game))
     :look => @asking(board.overview(@game, @seats))
@@ -108,7 +128,7 @@ fn hint(game: Game, seats: Seats) -> List<Text> {
 }
 
 fn Session.take_turn(edit self, move: Move) -> Reply {
-  claim @seats == old @seats
+  claim @seats == old @seats and @done == old @done
   claim if (old @game).allows(move) {
     took_one_turn(old @game, self, move) and result.is_last == @game.is_over()
   } else {
@@ -122,11 +142,11 @@ fn Session.take_turn(edit self, move: Move) -> Reply {
 
 // Moves for those who aren't asked, and tells what has happened since the first `told` moves.
 fn Session.play_on(edit self, told: Size) -> Reply {
-  claim @seats == old @seats
+  claim @seats == old @seats and @done == old @done
   claim played_on(old @game.history, self) and result.is_last == @game.is_over()
 
   while not @game.is_over() and not @asks(@game.turn) {
-    @game.play(@unasked_move()) catch _ { panic("a computer only chooses legal moves") }
+    @game.play(@unasked_move()) catch _ { panic("nobody is given an illegal move") }
   }
 
   var lines: List<Text> = [""]
@@ -139,5 +159,9 @@ fn Session.play_on(edit self, told: Size) -> Reply {
 }
 
 fn Session.unasked_move(self) -> Move {
-  if @seats.of(@game.turn) is :gentle { gentle.choose(@game) } else { rivals.choose(@game) }
+  match @seats.of(@game.turn) {
+    :sharp => rivals.choose(@game)
+    :gentle => gentle.choose(@game)
+    :you | :person(_) => :wait
+  }
 }

@@ -113,18 +113,22 @@ test "each reply tells the moves and embraces not yet told, and what comes next"
   var rng = random.new(seed), game = samples.draw_game(edit rng, 0)
   seats = samples.draw_seats(edit rng)
   var session = Session(seats, game), reply = session.begin(), wanted = List<Text>()
+  var done = Set<Player>()
   while not game.is_over() {
     move = match seats.of(game.turn) {
       :sharp => rivals.choose(game)
       :gentle => gentle.choose(game)
+      :you | :person(_) if done.has(game.turn) => :wait
       :you | :person(_) => {
         asked = "{seats.name(game.turn)}, your move?".replace("You, your", "Your")
         expect session.game.history == game.history and not reply.is_last
         expect expected.unwrapped(reply.lines)
           == expected.unwrapped(wanted + board.overview(game, seats) + [asked])
 
-        typed = samples.draw_move(edit rng, game)
-        reply = session.respond(commands.spelling(typed))
+        is_done = rng.below(12) == 0
+        if is_done { done.add(game.turn) }
+        typed: Move = if is_done { :wait } else { samples.draw_move(edit rng, game) }
+        reply = session.respond(if is_done { "done" } else { commands.spelling(typed) })
         wanted.clear()
         typed
       }
@@ -175,4 +179,60 @@ test "friends are asked in turn, and a refused move asks the same one again" {
   expect lines[2] == "   9:45  Sam invites Chitra down the street to the Hall."
   expect lines.last_items(2)
     == ["Score at noon: Priya 16 (+16), Sam 31 (+31), Jo 0.", "Sam, your move?"]
+}
+
+// Types each line, and returns the replies.
+fn type_lines(edit session: Session, lines: [Str]) -> List<Reply> {
+  var replies = List<Reply>()
+  for line in lines { replies.push(session.respond(line)) }
+  replies
+}
+
+test "someone who is done isn't asked again, and the morning plays out when all are" {
+  var session = Session(Seats("priya", "SAM", "jo"), Game(setup.morning(12)))
+  typed = ["throw hari", "throw green on asha", "done", "invite chitra hall", "done", "done"]
+  replies = type_lines(edit session, typed)
+  expect replies[..5].filter_map(reply => reply.lines.last()?.strip_suffix(", your move?"))
+    == ["Sam", "Jo", "Priya", "Sam", "Priya"]
+
+  lines = replies[5].lines
+  expect replies[5].is_last and lines.has("Final score: Priya 16, Sam 31, Jo 0.")
+  expect lines.any(line => line.starts_with("Sam wins!"))
+  tops = lines.filter(line => line.starts_with("  top "))
+  expect tops.size == 3
+  expect tops.all(line => line.starts_with("  top   green") and line[18..].starts_with("Sam > "))
+}
+
+test "a person who plays each hint leaves the shirt that a sharp computer would" {
+  var session = Session(Seats(green: "sam"), Game(setup.morning(12))), last = session.begin()
+  yours = ["throw hari", "invite chitra hall", "done"]
+  while not last.is_last {
+    line: Text = if session.game.turn is :pink {
+      yours[session.game.now]
+    } else {
+      session.respond("hint").lines[0].trim_prefix("Try: ").cut('.').0
+    }
+
+    last = session.respond(line)
+  }
+
+  expect last.lines.has("Final score: You 36, Sam 118, Kabir 110.")
+  var alone = Session(Seats(), Game(setup.morning(12)))
+  _ = type_lines(edit alone, yours)
+  expect Shirt.at(session.game, noon).marks == Shirt.at(alone.game, noon).marks
+}
+
+test "the same moves give the same shirt, whether computers or people make them" (seed: Int) {
+  var rng = random.new(seed)
+  start = samples.draw_game(edit rng, 0)
+  var mixed = Session(samples.draw_seats(edit rng), start)
+  _ = mixed.begin()
+  while not mixed.game.is_over() {
+    _ = mixed.respond(commands.spelling(samples.draw_move(edit rng, mixed.game)))
+  }
+
+  var friends = Session(Seats("a", "b", "c"), start)
+  for played in mixed.game.history { _ = friends.respond(commands.spelling(played.move)) }
+  expect friends.game.history == mixed.game.history
+  expect ending.finale(friends.game, Seats()) == ending.finale(mixed.game, Seats())
 }
