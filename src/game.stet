@@ -1,5 +1,5 @@
 // The contest's rules: whose turn it is, which moves they may make, and what's on the shirt.
-import ./people { Friend, Player }
+import ./people { Friend, Player, position }
 import ./powder { Mark, Throw, Trail, is_true_mark, last_link }
 import ./timetable { Scene, Time, Timetable, is_delayed, is_diverted, noon, only_reroutes }
 import ./town { Place, distance }
@@ -53,14 +53,15 @@ pub fn is_in_sight(scene: Scene, friend: Friend) -> Bool {
 // The color isn't stored. It's traced from the history's throws through the timetable.
 pub type Game {
   pub readonly timetable: Timetable,
+  pub readonly first: Player,  // This player begins every turn.
   pub readonly now: Time,
   pub readonly turn: Player,
   pub readonly history: List<Played>,
 }
   claim every played in @history { played.time <= @now }
-  // In each turn pink, green and blue have made one move each, in that order, and none after noon.
-  claim @history.size == 3 * @now + Int(@turn) and @history.size <= 3 * noon
-  claim every at, played in @history { 3 * played.time + Int(played.player) == at }
+  // In each turn the players have made one move each, in their order, and none after noon.
+  claim @history.size == 3 * @now + position(@turn, @first) and @history.size <= 3 * noon
+  claim every at, played in @history { 3 * played.time + position(played.player, @first) == at }
   // No player has been within one street of the uncle.
   claim every played in @history {
     scene = @timetable.scenes[played.time]
@@ -84,13 +85,16 @@ pub type Game {
     }
   }
 
-pub fn Game.new(timetable: Timetable) -> Game {
+pub fn Game.new(timetable: Timetable, first: Player = :pink) -> Game {
   claim result.history.is_empty() and result.timetable.scenes == timetable.scenes
+  claim result.first == first
 
-  Game { timetable, now: 0, turn: :pink, history: [] }
+  Game { timetable, first, now: 0, turn: first, history: [] }
 }
 
 pub fn Game.is_over(self) -> Bool { @now == noon }
+
+pub fn Game.order(self) -> List<Player> { [@first, @first.next(), @first.next().next()] }
 
 pub fn Game.scene(self) -> Scene { @timetable.scenes[@now] }
 
@@ -157,7 +161,7 @@ pub fn Game.play(edit self, move: Move) {
     @history == old @history + [Played { player: old @turn, time: old @now, move }]
   }
 
-  claim @now >= old @now
+  claim @now >= old @now and @first == old @first
   claim match move {
     :throw(_) | :wait => @timetable.scenes == old @timetable.scenes
     :sweets(friend) | :invite(friend, _) =>
@@ -181,14 +185,8 @@ pub fn Game.play(edit self, move: Move) {
   }
 
   @history.push(Played { player: @turn, time: @now, move })
-  match @turn {
-    :pink => @turn = :green
-    :green => @turn = :blue
-    :blue => {
-      @turn = :pink
-      @now += 1
-    }
-  }
+  @turn = @turn.next()
+  if @turn == @first { @now += 1 }
 }
 
 pub spec fn Game.has_made(self, throw: Throw) -> Bool {
@@ -196,16 +194,17 @@ pub spec fn Game.has_made(self, throw: Throw) -> Bool {
 }
 
 // Within a turn, the players throw in their order.
-pub spec fn is_older(throw: Throw, other: Throw) -> Bool {
-  throw.time < other.time or (throw.time == other.time and Int(throw.player) < Int(other.player))
+pub spec fn is_older(throw: Throw, other: Throw, first: Player) -> Bool {
+  throw.time < other.time
+    or (throw.time == other.time and position(throw.player, first) < position(other.player, first))
 }
 
 // The marks on each patch come from different throws, oldest first.
-pub spec fn is_oldest_first(marks: [Mark]) -> Bool {
+pub spec fn is_oldest_first(marks: [Mark], first: Player) -> Bool {
   every j in 0..marks.size {
     every i in 0..j {
       if last_link(marks[i].chain).friend == last_link(marks[j].chain).friend {
-        is_older(marks[i].throw, marks[j].throw)
+        is_older(marks[i].throw, marks[j].throw, first)
       }
     }
   }
@@ -214,7 +213,7 @@ pub spec fn is_oldest_first(marks: [Mark]) -> Bool {
 // Lists the throws that were made by that time, oldest first.
 pub fn Game.throws_until(self, time: Time) -> List<Throw> {
   claim every j in 0..result.size {
-    every i in 0..j { is_older(result[i], result[j]) }
+    every i in 0..j { is_older(result[i], result[j], @first) }
   }
 
   @history.filter_map(played => {
@@ -251,7 +250,7 @@ pub fn Game.marks_until(self, time: Time) -> List<Mark> {
         and powder.trace(@timetable.scenes[..time + 1], mark.throw).marks.has(mark))
   }
 
-  claim is_oldest_first(result)
+  claim is_oldest_first(result, @first)
 
   // The lemmas in promises.stet need to know that these calls were made.
   claim every throw: Throw {
@@ -263,7 +262,7 @@ pub fn Game.marks_until(self, time: Time) -> List<Mark> {
   var marks = List<Mark>()
   throws = @throws_until(time)
   for at, throw in throws {
-    invariant is_oldest_first(marks)
+    invariant is_oldest_first(marks, @first)
     invariant every done in throws[..at] {
       powder.trace(@timetable.scenes[..time + 1], done) returns _
     }

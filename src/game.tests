@@ -7,6 +7,18 @@ test "the clock moves on when all three have had a turn" {
   expect relay_after([:wait, :wait, :wait]).now == 1
 }
 
+test "any player can go first, and the others follow round" {
+  orders: List<List<Player>> = [
+    [:pink, :green, :blue],
+    [:green, :blue, :pink],
+    [:blue, :pink, :green],
+  ]
+  order = each(orders)
+  var game = Game(samples.relay(), first: order[0])
+  wait_until(edit game, 2)
+  expect game.history.map(played => played.player) == order + order and game.order() == order
+}
+
 test "a mark is forecast at once, and lands when its time comes" {
   game = relay_after([:throw(:asha)])
   expect game.marks_until(6).is_empty()

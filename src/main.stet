@@ -33,7 +33,7 @@ fn main() -> u8 {
 
 fn play(seats: Seats, morning: Int) {
   var session = Session(seats, Game(setup.morning(morning))), input = io.stdin()
-  show(greeting(seats, morning))
+  show(greeting(session.game, seats, morning))
   var reply = session.begin()
   loop {
     show(reply.lines)

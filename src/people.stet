@@ -17,11 +17,24 @@ pub table Friend | title: Str | patch: Str {
   hari           | "Hari"     | "hem"
 }
 
-// The players take their turns in this order. The ink draws their color on the shirt.
+// Each player is known by a color. The ink draws their color on the shirt.
 pub table Player | color: Str | ink: u8 {
   pink           | "pink"     | '@'
   green          | "green"    | '#'
   blue           | "blue"     | '%'
+}
+
+pub fn Player.next(self) -> Player {
+  match self {
+    :pink => :green
+    :green => :blue
+    :blue => :pink
+  }
+}
+
+// Counts the players who move before this one in each turn, when `first` begins.
+pub spec fn position(player: Player, first: Player) -> Int {
+  Int(player) - Int(first) + if Int(player) < Int(first) { 3 } else { 0 }
 }
 
 expect Friend.all.size == friend_count

@@ -62,9 +62,10 @@ pub fn draw_move(edit rng: Rng, game: Game) -> Move {
   rng.choice(legal) else :wait
 }
 
-// Draws a morning, and a legal move for each player in its first turns.
+// Draws a morning, an order, and a legal move for each player in its first turns.
 pub fn draw_game(edit rng: Rng, turns: Int) -> Game {
-  var game = Game(setup.morning(rng.below(9999)))
+  timetable = setup.morning(rng.below(9999))
+  var game = Game(timetable, Player.all[rng.below(3)])
   while game.now < turns { game.play(draw_move(edit rng, game)) }
   game
 }

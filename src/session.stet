@@ -25,12 +25,12 @@ pub type Session {
 
 pub fn Session.new(take seats: Seats, take game: Game) -> Session { Session { seats, game } }
 
-pub fn greeting(seats: Seats, morning: Int) -> List<Text> {
+pub fn greeting(game: Game, seats: Seats, morning: Int) -> List<Text> {
   bet = "It's Holi, and {uncle} has bet that he can stroll from the Gate to the Ghat by noon with "
     + "his shirt still white. He won't let a player near him. But he'd never refuse a friend's "
     + "embrace, and his friends have all posted their walks..."
   var lines: List<Text> = ["THE LAST WHITE SHIRT, morning {morning}", ""]
-  lines + paragraph(bet) + [""] + help(seats)
+  lines + paragraph(bet) + [""] + help(game, seats)
 }
 
 fn Session.asks(self, player: Player) -> Bool { @seats.is_person(player) and not @done.has(player) }
@@ -90,7 +90,7 @@ pub fn Session.respond(edit self, line: Str) -> Reply {
     :meetings => @asking(board.meetings(@game))
     :look => @asking(board.overview(@game, @seats))
     :shirt => @asking(ending.shirt_report(@game, @seats, @game.now))
-    :help => @asking(help(@seats))
+    :help => @asking(help(@game, @seats))
     :hint => @asking(hint(@game, @seats))
     :quit => Reply { lines: farewell(), is_last: true }
   }
@@ -103,9 +103,9 @@ fn Session.asking(self, take lines: List<Text>) -> Reply {
   Reply { lines: lines + [prompt] }
 }
 
-fn help(seats: Seats) -> List<Text> {
+fn help(game: Game, seats: Seats) -> List<Text> {
   names =
-    Player.all.map(player => if seats.of(player) is :you { "you" } else { seats.name(player) })
+    game.order().map(player => if seats.of(player) is :you { "you" } else { seats.name(player) })
   turns = "Each turn {listing(names)} make one move each. Then a quarter of an hour passes, "
     + "everyone follows their posted walk, and those who meet embrace."
   var lines: List<Text> = ["THE RULES"]

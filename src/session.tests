@@ -7,6 +7,10 @@ import ./timetable { clock }
 
 const prompt = "Your move?"
 
+fn prompt_for(seats: Seats, player: Player) -> Text {
+  if seats.name(player) == "You" { prompt } else { "{seats.name(player)}, your move?" }
+}
+
 // Seats you and two sharp computers at the relay, after these moves.
 fn alone_after(moves: [Move]) -> Session { Session(Seats(), relay_after(moves)) }
 
@@ -69,7 +73,7 @@ test "every line of a game fits in 80 columns" {
   morning = each(1..=6)
   seats = if each(false, true) { Seats("parvathi", "gauranga", "bhagwati") } else { Seats() }
   var session = Session(seats, Game(setup.morning(morning)))
-  var lines = greeting(seats, morning) + session.begin().lines
+  var lines = greeting(session.game, seats, morning) + session.begin().lines
   while not session.game.is_over() {
     move = commands.spelling(rivals.choose(session.game))
     for line in ["meetings", "hint", "preview", "shirt", move] {
@@ -90,13 +94,14 @@ test "the shirt command shows a mark from the time that it lands" {
 
 test "the shirt command shows the shirt as it is now" (seed: Int) {
   var rng = random.new(seed), game = samples.draw_game(edit rng, 0)
+  seats = samples.draw_seats_asking(edit rng, game.turn)
   while not game.is_over() {
     // These are only the scenes that have happened, so no later mark can be expected.
     scenes = game.timetable.scenes[..game.now + 1]
-    wanted = expected.shirt_report(scenes, Seats(), Shirt.at(game, game.now))
-    var session = Session(Seats(), game)
+    wanted = expected.shirt_report(scenes, seats, Shirt.at(game, game.now))
+    var session = Session(seats, game)
     expect expected.unwrapped(session.respond("shirt").lines)
-      == expected.unwrapped(wanted + ["Your move?"])
+      == expected.unwrapped(wanted + [prompt_for(seats, game.turn)])
     for _ in 0..3 { game.play(samples.draw_move(edit rng, game)) }
   }
 }
@@ -120,7 +125,7 @@ test "each reply tells the moves and embraces not yet told, and what comes next"
       :gentle => gentle.choose(game)
       :you | :person(_) if done.has(game.turn) => :wait
       :you | :person(_) => {
-        asked = "{seats.name(game.turn)}, your move?".replace("You, your", "Your")
+        asked = prompt_for(seats, game.turn)
         expect session.game.history == game.history and not reply.is_last
         expect expected.unwrapped(reply.lines)
           == expected.unwrapped(wanted + board.overview(game, seats) + [asked])
@@ -151,12 +156,14 @@ test "each command that takes no turn gives its own page" {
     == ["Esha is too near Uncle Om, who would see you coming.", prompt]
 }
 
-test "the rules name the players" {
-  expect help(Seats())[1]
+test "the rules name the players, in their order" {
+  expect help(relay_after([]), Seats())[1]
     == "  Each turn you, Meera and Kabir make one move each. Then a quarter of an hour"
-  lines = help(Seats("parvathi", "gauranga", "bhagwati"))
+  lines = help(relay_after([]), Seats("parvathi", "gauranga", "bhagwati"))
   expect lines[1].starts_with("  Each turn Parvathi, Gauranga and Bhagwati make one move each.")
   expect lines.all(line => line.size <= 80)
+  expect help(Game(samples.relay(), :green), Seats())[1]
+    .starts_with("  Each turn Meera, Kabir and you make")
 }
 
 test "a hint is for the player whose turn it is" {

@@ -17,6 +17,23 @@ test "a newer throw covers an older one in the same embrace, and takes only the 
   expect Shirt.at(game, noon).layers(:chitra).map(mark => mark.throw.player) == [:pink, :green]
 }
 
+test "of two throws in one turn, the later in that morning's order goes on top" {
+  // Both throws reach him through Chitra at 11:15. Green waits, so only the order differs.
+  first = each(Player.pink, Player.blue)
+  var game = Game(samples.relay(), first)
+  wait_until(edit game, 1)
+  while game.now == 1 {
+    game.play(match game.turn {
+      :pink => :throw(:asha)
+      :green => :wait
+      :blue => :throw(:bilal)
+    })
+  }
+
+  expect Shirt.at(game, noon).layers(:chitra).map(mark => mark.throw.player)
+    == if first is :pink { [Player.pink, Player.blue] } else { [Player.blue, Player.pink] }
+}
+
 test "a later embrace covers an earlier one, even with an older throw" {
   // Dev meets the uncle at 10:00 with Meera's color. Yours gets to him later, by way of Hari.
   var scenes = samples.relay().scenes
