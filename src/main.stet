@@ -2,22 +2,29 @@
 import cli
 import io
 import terminal
+import ./announcer
 import ./game { Game }
+import ./matches { Match, Opening }
 import ./paint
 import ./seats { Seats }
-import ./session { Session, farewell, greeting }
+import ./session { Session, greeting }
 import ./setup
 
 // A Holi contest. Plan a chain of embraces that carries your color to the last white shirt in town.
 data Options {
-  morning: Int?,  // play morning number N, which always has the same walks
-  pink: Text?,    // who plays pink: sharp, gentle or a person's name (default: you)
-  green: Text?,   // who plays green (default: sharp)
-  blue: Text?,    // who plays blue (default: sharp)
+  morning: Int?,   // play morning number N, which always has the same walks
+  pink: Text?,     // who plays pink: sharp, gentle or a name (default: you)
+  green: Text?,    // who plays green (default: sharp)
+  blue: Text?,     // who plays blue (default: sharp)
+  is_match: Bool,  // play mornings N, N+1 and N+2, each with a new first player
 }
 
 Options is cli.Cli {
-  morning as "--morning N", pink as "--pink WHO", green as "--green WHO", blue as "--blue WHO"
+  morning as "--morning N",
+  pink as "--pink WHO",
+  green as "--green WHO",
+  blue as "--blue WHO",
+  is_match as "--match"
 }
 
 fn main() -> u8 {
@@ -27,20 +34,60 @@ fn main() -> u8 {
   }
 
   morning = options.morning else (1 + Random.below(9999))
-  play(seats, morning) catch e { return io.report(1, "white-shirt: {e}") }
+  if options.is_match and Opening.of(morning) is none {
+    return io.report(2, "white-shirt: --morning is too high for two more mornings to follow it")
+  }
+
+  (if options.is_match { play_match(seats, morning) } else { play_once(seats, morning) }) catch e {
+    return io.report(1, "white-shirt: {e}")
+  }
+
   0
 }
 
-fn play(seats: Seats, morning: Int) {
-  var session = Session(seats, Game(setup.morning(morning))), input = io.stdin()
-  show(greeting(session.game, seats, morning))
-  var reply = session.begin()
+fn play_once(seats: Seats, morning: Int) {
+  var input = io.stdin()
+  game = Game(setup.morning(morning))
+  show(greeting(game, seats, "morning {morning}"))
+  _ = play_morning(edit input, seats, game)
+}
+
+fn play_match(seats: Seats, opening: Opening) {
+  var contest = Match(opening), input = io.stdin()
+  show(greeting(contest.next_game(), seats, "a match of three mornings"))
   loop {
-    show(reply.lines)
-    if reply.is_last { return }
-    line = input.read_line() else return show(farewell())
-    reply = session.respond(line.utf8_lossy())
+    game = contest.next_game()
+    show(announcer.heading(contest, game, seats))
+    finished = play_morning(edit input, seats, game) else return
+    contest.record(finished)
+    show(announcer.standings(contest, seats))
+    if contest.is_over() { return }
+    if not seats.people().is_empty() and not is_ready(edit input) {
+      return show([announcer.farewell])
+    }
   }
+}
+
+// Returns the game at noon, or none if it was stopped before that.
+fn play_morning(edit input: io.Reader, seats: Seats, game: Game) -> Game? {
+  var session = Session(seats, game), reply = session.begin()
+  show(reply.lines)
+  while not reply.is_last {
+    reply = session.respond(next_line(edit input))
+    show(reply.lines)
+  }
+
+  if session.game.is_over() { session.game } else { none }
+}
+
+fn is_ready(edit input: io.Reader) -> Bool {
+  show([announcer.ready_prompt])
+  not announcer.is_quit(next_line(edit input))
+}
+
+// The end of the input is the same as quit.
+fn next_line(edit input: io.Reader) -> Text {
+  if input.read_line() is some(line) { line.utf8_lossy() } else { "quit" }
 }
 
 fn show(lines: [Text]) {

@@ -25,11 +25,11 @@ pub type Session {
 
 pub fn Session.new(take seats: Seats, take game: Game) -> Session { Session { seats, game } }
 
-pub fn greeting(game: Game, seats: Seats, morning: Int) -> List<Text> {
+pub fn greeting(game: Game, seats: Seats, title: Str) -> List<Text> {
   bet = "It's Holi, and {uncle} has bet that he can stroll from the Gate to the Ghat by noon with "
     + "his shirt still white. He won't let a player near him. But he'd never refuse a friend's "
     + "embrace, and his friends have all posted their walks..."
-  var lines: List<Text> = ["THE LAST WHITE SHIRT, morning {morning}", ""]
+  var lines: List<Text> = ["THE LAST WHITE SHIRT, {title}", ""]
   lines + paragraph(bet) + [""] + help(game, seats)
 }
 
@@ -92,11 +92,9 @@ pub fn Session.respond(edit self, line: Str) -> Reply {
     :shirt => @asking(ending.shirt_report(@game, @seats, @game.now))
     :help => @asking(help(@game, @seats))
     :hint => @asking(hint(@game, @seats))
-    :quit => Reply { lines: farewell(), is_last: true }
+    :quit => Reply { lines: ["You slip away before noon. Happy Holi!"], is_last: true }
   }
 }
-
-pub fn farewell() -> List<Text> { ["You slip away before noon. Happy Holi!"] }
 
 fn Session.asking(self, take lines: List<Text>) -> Reply {
   prompt = if @seats.of(@game.turn) is :person(name) { "{name}, your move?" } else { "Your move?" }

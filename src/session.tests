@@ -73,7 +73,7 @@ test "every line of a game fits in 80 columns" {
   morning = each(1..=6)
   seats = if each(false, true) { Seats("parvathi", "gauranga", "bhagwati") } else { Seats() }
   var session = Session(seats, Game(setup.morning(morning)))
-  var lines = greeting(session.game, seats, morning) + session.begin().lines
+  var lines = greeting(session.game, seats, "morning {morning}") + session.begin().lines
   while not session.game.is_over() {
     move = commands.spelling(rivals.choose(session.game))
     for line in ["meetings", "hint", "preview", "shirt", move] {
