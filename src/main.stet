@@ -70,6 +70,8 @@ fn play_match(seats: Seats, opening: Opening) {
 
 // Returns the game at noon, or none if it was stopped before that.
 fn play_morning(edit input: io.Reader, seats: Seats, game: Game) -> Game? {
+  claim if succeeds and result is some(ended) { ended.is_over() and ended.first == game.first }
+
   var session = Session(seats, game), reply = session.begin()
   show(reply.lines)
   while not reply.is_last {

@@ -44,14 +44,13 @@ pub fn Match.record(edit self, take game: Game) {
 }
 
 pub fn Match.total(self, player: Player) -> Int {
-  claim if @is_over() {
-    result
-      == Shirt.at(@finished[0], noon).score(player)
-        + Shirt.at(@finished[1], noon).score(player)
-        + Shirt.at(@finished[2], noon).score(player)
-  }
+  // It's the sum of that player's scores, on those of the three mornings that have been played.
+  claim result
+    == (if @finished.size > 0 { Shirt.at(@finished[0], noon).score(player) } else { 0 })
+      + (if @finished.size > 1 { Shirt.at(@finished[1], noon).score(player) } else { 0 })
+      + (if @finished.size > 2 { Shirt.at(@finished[2], noon).score(player) } else { 0 })
 
-  @finished.sum(game => Shirt.at(game, noon).score(player))
+  @finished.map(game => Shirt.at(game, noon).score(player)).sum()
 }
 
 // Lists the players with the highest total. There are none if every shirt stayed white.

@@ -55,14 +55,15 @@ spec fn took_one_turn(before: Game, after: Session, move: Move) -> Bool {
 
 // Plays until somebody has to be asked.
 pub fn Session.begin(edit self) -> Reply {
+  claim @seats == old @seats and @game.first == old @game.first and @done == old @done
   claim played_on(old @game.history, self) and result.is_last == @game.is_over()
 
   @play_on(told: @game.history.size)
 }
 
 pub fn Session.respond(edit self, line: Str) -> Reply {
-  require @asks(@game.turn) and not @game.is_over()
-  claim @seats == old @seats
+  proved require @asks(@game.turn) and not @game.is_over()
+  claim @seats == old @seats and @game.first == old @game.first
 
   // A legal move takes the asked person's turn, and so does `done`, which is for that person alone.
   // Any other line leaves the game as it was, and only quit ends it.
@@ -126,7 +127,7 @@ fn hint(game: Game, seats: Seats) -> List<Text> {
 }
 
 fn Session.take_turn(edit self, move: Move) -> Reply {
-  claim @seats == old @seats and @done == old @done
+  claim @seats == old @seats and @game.first == old @game.first and @done == old @done
   claim if (old @game).allows(move) {
     took_one_turn(old @game, self, move) and result.is_last == @game.is_over()
   } else {
@@ -140,7 +141,7 @@ fn Session.take_turn(edit self, move: Move) -> Reply {
 
 // Moves for those who aren't asked, and tells what has happened since the first `told` moves.
 fn Session.play_on(edit self, told: Size) -> Reply {
-  claim @seats == old @seats and @done == old @done
+  claim @seats == old @seats and @game.first == old @game.first and @done == old @done
   claim played_on(old @game.history, self) and result.is_last == @game.is_over()
 
   while not @game.is_over() and not @asks(@game.turn) {
