@@ -7,13 +7,13 @@ table color_code(player: Player) -> Int {
   :blue  => 94
 }
 
-// Paints each color's name, and its ink on the shirt.
+// Paints each color's name, and its ink on the shirt. A color inside a person's name stays plain.
 pub fn in_color(line: Str) -> Text {
   var painted: Text = line
   for player in Player.all {
     start = "\u{1b}[{color_code(player)}m"
-    for word in ["{player.color}", "{Char(player.ink)}"] {
-      painted = painted.replace(word, "{start}{word}\u{1b}[0m")
+    for (before, word) in [(" ", player.color), ("(", player.color), ("", "{Char(player.ink)}")] {
+      painted = painted.replace("{before}{word}", "{before}{start}{word}\u{1b}[0m")
     }
   }
 
@@ -22,3 +22,4 @@ pub fn in_color(line: Str) -> Text {
 
 expect in_color("Asha passes pink") == "Asha passes \u{1b}[95mpink\u{1b}[0m"
 expect in_color("|# %|") == "|\u{1b}[92m#\u{1b}[0m \u{1b}[94m%\u{1b}[0m|"
+expect in_color("Skyblue (green)") == "Skyblue (\u{1b}[92mgreen\u{1b}[0m)"
