@@ -24,3 +24,21 @@ done
 } | "$PROGRAM" > out
 grep -q "That isn't a command" out
 grep -q "won't work at 12:00" out
+
+# Whole matches with the longest names fit in 80 columns, and name a winner.
+for morning in $(seq 1 3 60) -9223372036854775808 9223372036854775805; do
+  yes 'hint
+throw gita
+preview throw hari, sweets dev
+wait' | "$PROGRAM" "--morning=$morning" --match --pink parvathi --green gauranga > out
+  tail -n 1 out | grep -q ' the match'
+  test "$(grep -c '.\{81\}' out)" = 0
+done
+
+# The line between a match's mornings has no limit either.
+{
+  echo done
+  head -c 10000000 /dev/zero | tr '\0' x
+  printf '\ndone\n\ndone\n'
+} | "$PROGRAM" --match > out
+grep -q '^Match after 3 of 3: You 0, ' out
