@@ -1,12 +1,13 @@
 # The Last White Shirt
 
-A Holi contest for the terminal, played in whole lines. Uncle Om has bet that he can cross town with his shirt still white, and he lets no player near him. So you color one of his friends, whose walks are posted, and the powder travels from embrace to embrace until it reaches him. Longer chains score more. Two computer rivals, Meera and Kabir, cover your marks and reroute your friends. A game has ten turns, and ends with the shirt and the chain behind each mark.
+A Holi contest for the terminal, played in whole lines. Uncle Om has bet that he can cross town with his shirt still white, and he lets no player near him. So you color one of his friends, whose walks are posted, and the powder travels from embrace to embrace until it reaches him. Longer chains score more. Two rivals, who may be computers or people at the same keyboard, cover your marks and reroute your friends. A game has ten turns, and ends with the shirt and the chain behind each mark.
 
 ## Playing
 
     stet build
     tmp/main                # a new morning
     tmp/main --morning 12   # the same walks each time
+    tmp/main --pink priya --green sam --blue gentle --match
 
 The game begins by printing its rules. On morning 12, you could type:
 
@@ -21,14 +22,19 @@ The game begins by printing its rules. On morning 12, you could type:
 | `sweets asha` | keep her where she is for a turn (twice) |
 | `invite asha well` | send her down one street to the Well (twice) |
 | `wait` | let the turn go by |
+| `done` | wait now, and for the rest of the morning |
 | `preview MOVE, MOVE, …` | see what your next moves would do, or with no moves, which marks are coming |
 | `meetings`, `hint`, `shirt`, `look`, `help`, `quit` | do those, without taking a turn |
+
+**Seats.** `--pink WHO`, `--green WHO` and `--blue WHO` say who plays each color. WHO is a person's name of 1 to 8 letters, or a computer: `sharp` plans chains and spoils them, and `gentle` only throws on a friend who is about to meet Uncle Om. The computers are Tara in pink, Meera in green and Kabir in blue. By default pink is You, and the others are sharp. Each person is asked by name, and `preview` and `hint` serve whoever is asked. `quit` stops the game for everyone.
+
+**A match.** `--match` plays three mornings in a row, so that each player goes first once. The highest total wins.
 
 On a terminal it prints in color, unless `NO_COLOR` is set.
 
 ## What's proved
 
-These hold of the game's state, for every morning and every way of playing it. None of them is about the printed text.
+These hold of the game's state, for every morning, whoever plays it and in whichever order. None of them is about the printed text.
 
 **Color**
 - Each mark comes from a throw that its player made, and no two throws are on the same friend at the same time. In the mark's chain, each person got the color later than the one before, within three turns, and when both were in the same place.
@@ -40,14 +46,20 @@ These hold of the game's state, for every morning and every way of playing it. N
 - A player scores 2 for each friend in each of their marks' chains, and 3 for each top mark. No mark counts twice. The winners are those with the highest score, and a white shirt has none.
 
 **Moves**
-- A move is accepted exactly when the rules allow it, and a refused move changes nothing. No player spends more than their supplies, and the rivals choose only legal moves.
-- You, Meera and Kabir each move once a turn, in that order, for ten turns. A line that's read as a legal move takes one turn. Any other line leaves the game as it was, and ends it only if it's read as `quit`.
+- A move is accepted exactly when the rules allow it, and a refused move changes nothing. No player spends more than their supplies, and the computers choose only legal moves.
+- The players each move once a turn, for ten turns, going round pink, green, blue from whoever is first that morning.
+- A line that's read as a legal move makes that move for the person whose turn it is, and `done` makes that person wait. Until the next person is asked, only computers move, and those who are done wait. Nobody is asked who has typed `done` that morning. Any other line leaves the game as it was, and ends it only if it's read as `quit`.
+- The gentle way of choosing throws on the first of the friends that it may throw on and who meet Uncle Om within three turns, and waits if there's none.
 - No move changes where anyone has been, or which marks have landed, and no mark comes off as time passes.
 - No player approaches a friend within one street of Uncle Om, and no move changes his walk.
 
 **Walks**
 - Sweets and invitations change only that friend's walk, and nobody ever walks more than one street in a turn.
 - Sweets make the rest of a walk one turn late. An invited friend goes to the place named, and is back on their walk from the first stop that they can reach in time. If there's none, each turn takes them a street nearer to its end.
+
+**Matches**
+- Pink goes first on a match's first morning, green on the second and blue on the third. Only a morning that was played to noon counts.
+- After each morning, a player's total is the sum of their scores so far. The winners are those with the highest total, and there are none if every shirt stayed white.
 
 ## What's checked each time a morning is made
 
@@ -56,9 +68,12 @@ These hold of the game's state, for every morning and every way of playing it. N
 
 ## What's only tested
 
-- **Printed previews.** A test draws a game and a plan of up to ten turns, plays the plan, and compares every word of its preview with what happened: the moves, the new stops, whom the powder reaches, the new and lost marks, and the scores. Others check where a plan is refused, that the ending prints each previewed chain whatever is thrown afterward, and that a previewed mark's points change only as the preview warned.
+- **Printed previews.** A test draws a game, its seats, whose turn it is and a plan of up to ten turns, plays the plan, and compares every word of its preview with what happened: the moves, the new stops, whom the powder reaches, the new and lost marks, and the scores. Others check where a plan is refused, that the ending prints each previewed chain whatever is thrown afterward, and that a previewed mark's points change only as the preview warned.
+- **That a seat changes no rule.** The code for the rules is never told who sits where. A test plays a morning with drawn seats, has three people type the same moves, and compares the shirts and scores.
+- **That each seat is played by whoever was chosen for it,** and that the prompt names the person whose turn it is. Both are compared on drawn games.
+- **The course of a match:** its morning numbers, the printed orders, totals and winner, and the question between mornings. These have examples.
 - **The rest of the printed text.** The `shirt` command, the ending, each turn's story, the map, the walks, the standings, the meetings and a hint's reason to wait are compared with the state of drawn games. The excuses, verdicts, other hints, line widths and terminal colors have examples.
 - **How many streets apart two places are.** The proofs use the same distances as the game. A test compares each pair with the drawn map.
-- **Reading commands,** and that Uncle Om walks from the Gate to the Ghat.
-- **How the rivals and the hints choose.** On drawn games, they weigh every legal move, and wait in place of a scoring throw only if all their powder could score later. The rest of their skill has only examples.
+- **Reading commands and seats,** and that Uncle Om walks from the Gate to the Ghat.
+- **How the sharp computers and the hints choose.** On drawn games, they weigh every legal move, and wait in place of a scoring throw only if all their powder could score later. The rest of their skill has only examples.
 - **That the program doesn't crash or hang.** The proofs cover only calls that return.
