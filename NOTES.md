@@ -1,7 +1,8 @@
 # Notes
 
 ## Open questions about the spec
-None.
+1. What should happen when another player's move has made a planned move illegal by the time that its turn comes? The ticket doesn't say. As built, it's refused as if it had been typed then: it costs nothing, and that person is asked in that same turn. The rest of their plan is dropped, since it was built on that move.
+2. May that refusal name the move? As built it does, with the reason, just above that person's prompt, where anyone at the screen can read it. Its turn has come, and it will never be made. The dropped moves after it are never shown.
 
 ## Rules that must always hold
 1. Color passes only between people in the same place at the same time, and never backward in time.
@@ -14,6 +15,8 @@ None.
 8. Who sits in a seat changes no rule. On one morning, in one order, the same moves give the same shirt and scores, whether people or computers made them.
 9. A typed line moves only the person who was asked.
 10. In a match each player goes first once, and a total is exactly the sum of that player's three scores.
+11. Moves typed on one line give the same story, shirt and scores as the same moves typed a turn at a time.
+12. Nobody learns of my planned move before it's made.
 
 ## Other rules
 The rules that the game prints, for wet powder, reach and scoring, are in src/rules.txt.
@@ -27,9 +30,15 @@ The rules that the game prints, for wet powder, reach and scoring, are in src/ru
 **Asking**
 - Before each new move is asked for, the moves and embraces not yet told are told, and the board is shown, with who has been approached this turn. A refused move or a free command asks the same person again.
 - The asked person's own color can be left in a command. Another player's can't.
-- `done` makes that person wait for the rest of that morning only. It can be cut short like any command, and isn't a move in a preview. Once there's nobody to ask, the morning plays out, with its story and ending but no boards.
+- `done` makes that person wait for the rest of that morning only. It can be cut short like any command, and isn't a move in a preview or a plan. Once there's nobody to ask, the morning plays out, with its story and ending but no boards.
 - Scores and winners are always listed pink, green, blue.
 - The end of the input is the same as `quit`. Both stop everything for everyone and exit with 0, and nothing is saved.
+
+**Plans**
+- A line of two or more moves with commas between them is a plan. If its preview would be refused, none of it is played, and the same person is told why and asked again.
+- A plan can't be changed or taken back. A planned move that's still legal is made, even if it no longer does what its preview showed.
+- A planned move is told only once it's made, and no board is shown for it. Previews, hints and computers know nothing of anyone's plan, and nor does the check of a new plan.
+- The game doesn't hide or erase what's typed, so keeping that line from the others is up to the people at the keyboard.
 
 **Matches**
 - The order in each turn is pink, green, blue. On a match's second morning it's green, blue, pink, and on the third blue, pink, green.
