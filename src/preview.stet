@@ -7,26 +7,40 @@ import ./prose { labeled_items, paragraph }
 import ./seats { Seats }
 import ./shirt { Shirt, top_bonus }
 import ./story
-import ./timetable { clock, noon }
+import ./timetable { Time, clock, noon }
 
+// A plan's move that can't be made at its time.
+pub data Snag { move: Move, time: Time, excuse: Text }
+
+pub fn Snag.message(self) -> Text {
+  "\"{commands.spelling(@move)}\" won't work at {clock(@time)}. {@excuse}"
+}
+
+// Returns the game after the plan, if everyone else waits, or fails at its first illegal move.
 // The plan is for the player whose turn it is, with a move for this turn and each of the next.
+pub fn rehearse(game: Game, plan: [Move]) -> Game {
+  var planned = copy game
+  for move in plan {
+    planned.play(move) catch refusal {
+      fail Snag { move, time: planned.now, excuse: story.excuse(planned, refusal) }
+    }
+
+    while planned.turn != game.turn and not planned.is_over() {
+      planned.play(:wait) catch _ { panic("a rival can always wait") }
+    }
+  }
+
+  planned
+}
+
 // With no moves, this lists the coming marks.
 pub fn report(game: Game, seats: Seats, plan: [Move]) -> List<Text> {
   if plan.is_empty() { return coming_marks(game, seats) }
 
-  var planned = copy game, lines: List<Text> = ["Preview, if nobody makes any other move:"]
-  for move in plan {
-    time = clock(planned.now)
-    planned.play(move) catch refusal {
-      excuse = story.excuse(planned, refusal)
-      return paragraph("\"{commands.spelling(move)}\" won't work at {time}. {excuse}")
-    }
-
-    played = planned.history[planned.history.size - 1]
-    lines.push("  {time.pad_start(5)}  {story.deed(planned, seats, played)}")
-    while planned.turn != game.turn and not planned.is_over() {
-      planned.play(:wait) catch _ { panic("a rival can always wait") }
-    }
+  planned = rehearse(game, plan) catch snag { return paragraph(snag.message()) }
+  var lines: List<Text> = ["Preview, if nobody makes any other move:"]
+  for played in planned.history[game.history.size..].filter(played => played.player == game.turn) {
+    lines.push("  {clock(played.time).pad_start(5)}  {story.deed(planned, seats, played)}")
   }
 
   lines
