@@ -5,6 +5,7 @@ import ./town { Place }
 
 pub type Command =
   | play(Move)
+  | plan(List<Move>)
   | done
   | preview(List<Move>)
   | meetings
@@ -23,6 +24,7 @@ pub table Mistake | message: Str {
   sweets_usage    | "Name one friend, as in: sweets asha"
   invite_usage    | "Name a friend and a place, as in: invite asha well"
   preview_usage   | "List your next moves, as in: preview throw asha, wait, sweets dev"
+  plan_usage      | "A plan holds only moves, as in: throw asha, wait, sweets dev"
   extra_words     | "That command takes no other words."
 }
 
@@ -52,10 +54,13 @@ pub fn parse(line: Str, player: Player) -> Command {
   rest = words[1..]
 
   match parse_verb(first) {
-    :throw | :sweets | :invite | :wait => :play(parse_move(words))
+    :throw | :sweets | :invite | :wait => {
+      moves = parse_moves(words, :plan_usage)
+      if moves is [move] { :play(move) } else { :plan(moves) }
+    }
     :done => alone(:done, rest)
     :preview if rest.is_empty() => :preview([])
-    :preview => :preview(rest.split_where(word => word == ",").map(move => parse_move(move)))
+    :preview => :preview(parse_moves(rest, :preview_usage))
     :meetings => alone(:meetings, rest)
     :look => alone(:look, rest)
     :shirt => alone(:shirt, rest)
@@ -70,10 +75,15 @@ fn parse_verb(word: Str) -> Verb {
   Verb.all.first_where(verb => verb.name.starts_with(word)) else fail Mistake.unknown_command
 }
 
-fn parse_move(words: [Str]) -> Move {
-  [first, ..] = words else fail Mistake.preview_usage
+// Reads the moves between the commas, and fails with `usage` where there's something else.
+fn parse_moves(words: [Str], usage: Mistake) -> List<Move> {
+  words.split_where(word => word == ",").map(move => parse_move(move, usage))
+}
+
+fn parse_move(words: [Str], usage: Mistake) -> Move {
+  [first, ..] = words else fail usage
   rest = words[1..]
-  verb = parse_verb(first) catch _ { fail Mistake.preview_usage }
+  verb = parse_verb(first) catch _ { fail usage }
   match verb {
     :throw => {
       [name] = rest else fail Mistake.throw_usage
@@ -89,7 +99,7 @@ fn parse_move(words: [Str]) -> Move {
     }
     :wait if rest.is_empty() => :wait
     :wait => fail Mistake.extra_words
-    else => fail Mistake.preview_usage
+    else => fail usage
   }
 }
 

@@ -46,6 +46,23 @@ test "a plan is made of moves" {
   ) fails :preview_usage
 }
 
+test "two or more moves with commas between them are a plan" (first: Move, rest: List<Move>) {
+  moves = [first] + rest
+  wanted: Command = if rest.is_empty() { :play(first) } else { :plan(moves) }
+  expect parse(moves.map(move => spelling(move)).join(", "), :pink) == wanted
+}
+
+test "a plan to play is written as it is after preview, and holds only moves" {
+  expect parse("T pink on h,i c to the hall", :pink)
+    == :plan([:throw(:hari), :invite(:chitra, :hall)])
+  expect parse(
+    "wait, {each("done", "hint", "quit", "preview wait", "asha", "", ", wait")}",
+    :pink,
+  ) fails :plan_usage
+  expect parse("wait, throw zed", :pink) fails :unknown_friend
+  expect parse(each("done, wait", "quit, wait"), :pink) fails :extra_words
+}
+
 test "done is a command by itself, and not a move in a plan" {
   expect parse(each("done", "DONE", "d"), :blue) == :done
   expect parse("done asha", :blue) fails :extra_words

@@ -161,3 +161,94 @@ test "a match needs two more mornings after its first" with scenarios {
     expect last.stdout.lines().all(line => line.size <= 80)
   })
 }
+
+// Cuts what was printed at each prompt, so that the answer to the first line is at 1.
+fn replies_in(printed: Str) -> List<Text> {
+  printed.split_text("our move?\n").map(reply => reply.cut_last('\n').0)
+}
+
+// Lists each board's time, and the first word of each question.
+fn stops(printed: Str) -> Text {
+  lines_with(printed, [", turn ", "?"])
+    .map(line => line.trim_prefix("== ").cut(' ').0.trim_suffix(","))
+    .join(" ")
+}
+
+test "a plan's moves are told as they're made, with no board between them" with scenarios {
+  with_tool(() => {
+    ended = run_command("--morning 12", input: "throw hari, invite chitra hall\ndone\n")
+    expect ended == run_command("--morning 12", input: "t h,i c to the hall\ndone\n")
+    expect stops(ended.stdout) == "9:30 Your 10:00 Your"
+    expect ended.stdout.contains("\nFinal score: You 36, Meera 118, Kabir 110.\n")
+
+    told = replies_in(ended.stdout)[1].cut_text("== 10:00").0.lines()
+    expect told.filter_map(line => line.words().first()).filter(word => not word.ends_with(":"))
+      == ["You", "Meera", "Kabir", "The", "You", "Meera", "Kabir", "The"]
+    expect told.filter(line => line.starts_with("You "))
+      == ["You throw pink on Hari at the Hall.", "You invite Chitra down the street to the Hall."]
+  })
+}
+
+test "a plan that can't be previewed isn't played at all" with scenarios {
+  with_tool(() => {
+    typed = "throw hari, throw bilal\nthrow hari, throw asha, throw dev, throw esha\nlook\n"
+    replies = replies_in(run_command("--morning 12", input: typed).stdout)
+    expect replies[1].replace("\n", " ")
+      == `"throw bilal" won't work at 9:45. Bilal is too near Uncle Om, who would see you coming.`
+    expect replies[2] == `"throw esha" won't work at 10:15. You have no powder left.`
+    expect stops(replies[3]) == "9:30" and replies[3].count("powder 3") == 3
+  })
+}
+
+test "a plan with anything but moves in it is refused" with scenarios {
+  with_tool(() => {
+    for rest, why in Map.of_pairs([
+      (" done", "A plan holds only moves, as in: throw asha, wait, sweets dev"),
+      (" hint", "A plan holds only moves, as in: throw asha, wait, sweets dev"),
+      ("", "A plan holds only moves, as in: throw asha, wait, sweets dev"),
+      (" throw zed", "The friends are Asha, Bilal, Chitra, Dev, Esha, Farid, Gita and Hari."),
+    ]) {
+      printed = run_command("--morning 12", input: "throw hari,{rest}\nlook\n").stdout
+      replies = replies_in(printed)
+      expect replies[1] == why
+      expect stops(replies[2]) == "9:30" and replies[2].count("powder 3") == 3
+    }
+  })
+}
+
+test "a plan may last until noon, and no longer" with scenarios {
+  with_tool(() => {
+    ten = "wait{", wait".repeat(9)}"
+    ended = run_command("--morning 12 --green gentle --blue gentle", input: "{ten}, wait\n{ten}\n")
+    expect replies_in(ended.stdout)[1]
+      == "\"wait\" won't work at 12:00. That would be after noon, when the contest is\nover."
+    expect stops(ended.stdout) == "9:30 Your Your"
+    expect ended.stdout.contains("\nFinal score: You 0, Meera 20, Kabir 39.\n")
+  })
+}
+
+test "the others are asked during a plan, and learn of its moves once they're made" with scenarios {
+  with_tool(() => {
+    family = "--morning 12 --pink priya --green sam --blue jo"
+    after = "preview throw asha\nthrow asha\n{all_done}"
+    printed = run_command(family, input: "throw hari, invite chitra hall\n{after}").stdout
+    expect stops(printed) == "9:30 Priya 9:30 Sam Sam 9:30 Jo 9:45 Sam 10:00 Priya"
+    expect printed.contains("\nFinal score: Priya 16, Sam 31, Jo 0.\n")
+
+    replies = replies_in(printed)
+    expect lines_with(replies[1], ["Priya (pink)"])[0]
+      .ends_with("invitations 2    score 0, heading for 0")
+    expect replies[..4] == replies_in(run_command(family, input: "throw hari\n{after}").stdout)[..4]
+    expect replies[4].contains("\nPriya invites Chitra down the street to the Hall.\n")
+  })
+}
+
+test "several plans go on at once, in a match's order" with scenarios {
+  with_tool(() => {
+    second = "throw bilal, wait\ndone\nthrow chitra, wait, wait\ndone\ndone\n"
+    printed = run_command(family_match, input: "{all_done}\n{second}").stdout
+    expect stops(printed)
+      == "9:30 Priya 9:30 Sam 9:30 Jo Ready 9:30 Sam 9:30 Jo 9:30 Priya 10:00 Sam 10:15 Priya Ready"
+    expect printed.contains("\nMatch after 2 of 3: Priya 7, Sam 8, Jo 0.\n")
+  })
+}

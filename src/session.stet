@@ -5,22 +5,26 @@ import ./ending
 import ./game { Game, Move, Played, Supply }
 import ./gentle
 import ./people { Player, uncle }
-import ./preview
+import ./preview { Snag }
 import ./prose { labeled, listing, paragraph }
 import ./rivals
 import ./seats { Seats }
 import ./story
-import ./timetable { noon }
+import ./timetable { Time, noon }
 
 const rules_page: Str = embed "rules.txt"
 const commands_page: Str = embed "commands.txt"
 
 pub data Reply { lines: List<Text>, is_last: Bool = false }
 
+// A person's moves, one for each turn from `start` on.
+data Plan { start: Time = 0, moves: List<Move> = [] }
+
+// Plans are kept out of the game, which is all that the board, previews, hints and computers see.
 pub type Session {
   seats: Seats,
   pub readonly game: Game,
-  done: List<Player> = [],  // These people wait for the rest of the morning.
+  plans: [Plan; 3] = [Plan {}; 3],  // Each player's latest. To be done is to plan only waits.
 }
 
 pub fn Session.new(take seats: Seats, take game: Game) -> Session { Session { seats, game } }
@@ -33,47 +37,73 @@ pub fn greeting(game: Game, seats: Seats, title: Str) -> List<Text> {
   lines + paragraph(bet) + [""] + help(game, seats)
 }
 
-fn Session.asks(self, player: Player) -> Bool { @seats.is_person(player) and not @done.has(player) }
+spec fn Plan.at(self, time: Int) -> Move? { @moves.get(time - @start) }
 
-// The game went on from those moves until noon or the next person to ask, and moved no such person.
-// Those who are done only waited.
-spec fn played_on(moves: [Played], after: Session) -> Bool {
+spec fn Session.is_asking(self) -> Bool {
+  @seats.is_person(@game.turn) and @plans[Int(@game.turn)].at(@game.now) is none
+}
+
+// The game went on from those moves until noon or the next person to ask. Each move on the way was
+// a computer's, or the one that its player had planned for that time.
+spec fn played_on(moves: [Played], plans: [Plan; 3], after: Session) -> Bool {
   history = after.game.history
   moves.is_prefix_of(history)
-    and (after.game.now == noon or after.asks(after.game.turn))
+    and (after.game.now == noon or after.is_asking())
     and every at in moves.size..history.size {
       played = history[at]
       after.seats.of(played.player) is :sharp | :gentle
-        or (after.done.has(played.player) and played.move is :wait)
+        or plans[Int(played.player)].at(played.time) == played.move
     }
+    and kept_plans(plans, after)
+}
+
+// A plan is dropped only at its player's turn, and when the rules don't allow its next move.
+spec fn kept_plans(plans: [Plan; 3], after: Session) -> Bool {
+  game = after.game
+  every player: Player {
+    (plan, kept) = (plans[Int(player)], after.plans[Int(player)])
+    if player == game.turn and game.now < noon and plan.at(game.now) is some(move) {
+      not game.allows(move) and kept.moves.is_empty()
+    } else {
+      kept == plan
+    }
+  }
 }
 
 // The person who was asked made that move, and the game went on from there.
-spec fn took_one_turn(before: Game, after: Session, move: Move) -> Bool {
-  played_on(before.history + [Played { player: before.turn, time: before.now, move }], after)
+spec fn took_one_turn(before: Game, plans: [Plan; 3], after: Session, move: Move) -> Bool {
+  played_on(before.history + [Played { player: before.turn, time: before.now, move }], plans, after)
+}
+
+// The person who was asked made the first of those moves now, and has the rest as their plan.
+spec fn followed(before: Session, after: Session, moves: List<Move>) -> Bool {
+  var plans = before.plans
+  plans[Int(before.game.turn)] = Plan { start: before.game.now, moves }
+  moves.first() is some(move) and took_one_turn(before.game, plans, after, move)
 }
 
 // Plays until somebody has to be asked.
 pub fn Session.begin(edit self) -> Reply {
-  claim @seats == old @seats and @game.first == old @game.first and @done == old @done
-  claim played_on(old @game.history, self) and result.is_last == @game.is_over()
+  claim @seats == old @seats and @game.first == old @game.first
+  claim played_on(old @game.history, old @plans, self) and result.is_last == @game.is_over()
 
   @play_on(told: @game.history.size)
 }
 
 pub fn Session.respond(edit self, line: Str) -> Reply {
-  proved require @asks(@game.turn) and not @game.is_over()
+  proved require @is_asking() and not @game.is_over()
   claim @seats == old @seats and @game.first == old @game.first
 
-  // A legal move takes the asked person's turn, and so does `done`, which is for that person alone.
-  // Any other line leaves the game as it was, and only quit ends it.
+  // A legal move takes the asked person's turn. So do a plan whose preview isn't refused, and
+  // `done`, which are for that person alone. Any other line leaves the game and the plans as they
+  // were, and only quit ends it.
   claim if commands.parse(line, old @game.turn) returns :play(move) and (old @game).allows(move) {
-    took_one_turn(old @game, self, move)
-      and @done == old @done
-      and result.is_last == @game.is_over()
+    took_one_turn(old @game, old @plans, self, move) and result.is_last == @game.is_over()
+  } else if commands.parse(line, old @game.turn) returns :plan(moves)
+      and preview.rehearse(old @game, moves) returns _ {
+    followed(old self, self, moves) and result.is_last == @game.is_over()
   } else if commands.parse(line, old @game.turn) returns :done {
-    took_one_turn(old @game, self, :wait)
-      and @done == old @done + [old @game.turn]
+    followed(old self, self, List.filled(noon - old @game.now, :wait))
       and result.is_last == @game.is_over()
   } else {
     identical(self, old self)
@@ -83,10 +113,11 @@ pub fn Session.respond(edit self, line: Str) -> Reply {
   command = commands.parse(line, @game.turn) catch mistake { return @asking([mistake.message]) }
   match command {
     :play(move) => @take_turn(move)
-    :done => {
-      @done.push(@game.turn)
-      @take_turn(:wait)
+    :plan(moves) => {
+      _ = preview.rehearse(@game, moves) catch snag { return @asking(paragraph(snag.message())) }
+      @follow(moves)
     }
+    :done => @follow(List.filled(noon - @game.now, :wait))
     :preview(plan) => @asking(preview.report(@game, @seats, plan))
     :meetings => @asking(board.meetings(@game))
     :look => @asking(board.overview(@game, @seats))
@@ -127,9 +158,9 @@ fn hint(game: Game, seats: Seats) -> List<Text> {
 }
 
 fn Session.take_turn(edit self, move: Move) -> Reply {
-  claim @seats == old @seats and @game.first == old @game.first and @done == old @done
+  claim @seats == old @seats and @game.first == old @game.first
   claim if (old @game).allows(move) {
-    took_one_turn(old @game, self, move) and result.is_last == @game.is_over()
+    took_one_turn(old @game, old @plans, self, move) and result.is_last == @game.is_over()
   } else {
     identical(self, old self) and not result.is_last
   }
@@ -139,13 +170,26 @@ fn Session.take_turn(edit self, move: Move) -> Reply {
   @play_on(told)
 }
 
+// Makes the first move now, and keeps the others for the asked person's next turns.
+fn Session.follow(edit self, moves: List<Move>) -> Reply {
+  @plans[Int(@game.turn)] = Plan { start: @game.now, moves: copy moves }
+  @take_turn(moves[0])
+}
+
 // Moves for those who aren't asked, and tells what has happened since the first `told` moves.
 fn Session.play_on(edit self, told: Size) -> Reply {
-  claim @seats == old @seats and @game.first == old @game.first and @done == old @done
-  claim played_on(old @game.history, self) and result.is_last == @game.is_over()
+  claim @seats == old @seats and @game.first == old @game.first
+  claim played_on(old @game.history, old @plans, self) and result.is_last == @game.is_over()
 
-  while not @game.is_over() and not @asks(@game.turn) {
-    @game.play(@unasked_move()) catch _ { panic("nobody is given an illegal move") }
+  var notice = List<Text>()
+  while not @game.is_over() and @unasked_move() is some(move) {
+    // Computers choose only legal moves, but another player's move can spoil a person's plan.
+    @game.play(move) catch refusal {
+      snag = Snag { move, time: @game.now, excuse: story.excuse(@game, refusal) }
+      notice = paragraph("{snag.message()} Your plan stops here.")
+      @plans[Int(@game.turn)] = Plan {}
+      break
+    }
   }
 
   var lines: List<Text> = [""]
@@ -154,13 +198,17 @@ fn Session.play_on(edit self, told: Size) -> Reply {
     return Reply { lines: lines + ending.finale(@game, @seats), is_last: true }
   }
 
-  @asking(lines + board.overview(@game, @seats))
+  @asking(lines + board.overview(@game, @seats) + notice)
 }
 
-fn Session.unasked_move(self) -> Move {
+// Returns none if the player whose turn it is has to be asked.
+fn Session.unasked_move(self) -> Move? {
   match @seats.of(@game.turn) {
     :sharp => rivals.choose(@game)
     :gentle => gentle.choose(@game)
-    :you | :person(_) => :wait
+    :you | :person(_) => {
+      plan = @plans[Int(@game.turn)]
+      plan.moves.get(@game.now - plan.start)
+    }
   }
 }

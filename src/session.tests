@@ -243,3 +243,39 @@ test "the same moves give the same shirt, whether computers or people make them"
   expect friends.game.history == mixed.game.history
   expect ending.finale(friends.game, Seats()) == ending.finale(mixed.game, Seats())
 }
+
+// Lists the moves that a player has made, as they're typed.
+fn moves_of(session: Session, player: Player) -> List<Text> {
+  made = session.game.history.filter(played => played.player == player)
+  made.map(played => commands.spelling(played.move))
+}
+
+test "a spoiled plan stops at no cost, its player is asked, and the other plans go on" {
+  var session = Session(Seats("priya", "sam", "jo"), Game(setup.morning(12)))
+  typed = ["wait, throw hari, wait", "wait, throw hari, throw dev", "wait, sweets esha"]
+  lines = type_lines(edit session, typed)[2].lines
+  expect lines.last_items(4) == [
+    "  Already approached this turn: Hari",
+    `"throw hari" won't work at 9:45. Hari is busy with another player this turn.`,
+    "Your plan stops here.",
+    "Sam, your move?",
+  ]
+  expect session.game.now == 1 and session.game.left(:green, :powder) == 3
+
+  expect session.respond("throw asha").lines.last() == "Sam, your move?"
+  expect session.game.now == 2 and moves_of(session, :green) == ["wait", "throw asha"]
+  expect moves_of(session, :pink) == ["wait", "throw hari", "wait"]
+  expect moves_of(session, :blue) == ["wait", "sweets esha"]
+}
+
+test "a changed walk can spoil a plan, but not before that move's turn" {
+  var session = Session(Seats("priya", "sam", "jo"), Game(setup.morning(12)))
+  replies = type_lines(edit session, ["wait, throw dev, invite hari well", "sweets hari", "done"])
+  expect replies[2].lines.last() == "Sam, your move?"
+  expect moves_of(session, :pink) == ["wait", "throw dev"]
+  expect session.respond("done").lines.last_items(3) == [
+    `"invite hari well" won't work at 10:00. Hari is at the Park, where the streets`,
+    "lead to the Mill, the Fort and the Hall. Your plan stops here.",
+    "Priya, your move?",
+  ]
+}
