@@ -132,7 +132,7 @@ test "a preview's layers and points hold on the terms that it prints" (seed: Int
   var rng = random.new(seed), game = samples.draw_game_in_turn(edit rng, rng.below(noon))
   start = copy game
   size = rng.below(2)
-  lines = report(start, Seats(), draw_plan(edit rng, edit game, size))
+  lines = report(start, Seats(), samples.draw_plan(edit rng, edit game, size))
 
   // No walk changes, but the players throw unless the preview has ruled that out.
   may_throw = not lines[0].contains("if nobody makes any other move")
@@ -263,21 +263,6 @@ fn typed_preview(start: Game, seats: Seats, plan: [Move]) -> Text {
   expected.unwrapped(reply.lines[..reply.lines.size - 1])
 }
 
-// Draws a legal move for each of the next player's turns, and plays it while the others wait.
-fn draw_plan(edit rng: random.Rng, edit game: Game, turns: Int) -> List<Move> {
-  var plan = List<Move>()
-  for _ in 0..turns {
-    move = samples.draw_move(edit rng, game)
-    plan.push(move)
-    game.play(move)
-    for _ in 0..2 {
-      if not game.is_over() { game.play(:wait) }
-    }
-  }
-
-  plan
-}
-
 // Draws a game and a legal plan, checks the plan's preview, and returns that.
 fn check_drawn_plan(seed: Int) -> Text {
   var rng = random.new(seed)
@@ -285,7 +270,7 @@ fn check_drawn_plan(seed: Int) -> Text {
   start = samples.draw_game_in_turn(edit rng, turns)
   size = 1 + rng.below(noon - turns)
   var ahead = copy start
-  plan = draw_plan(edit rng, edit ahead, size)
+  plan = samples.draw_plan(edit rng, edit ahead, size)
   seats = samples.draw_seats_asking(edit rng, start.turn)
   printed = typed_preview(start, seats, plan)
   expect printed == expected.unwrapped(hindsight(start, seats, plan))
@@ -330,7 +315,7 @@ test "a plan is refused just where playing it is" (seed: Int) {
   start = samples.draw_game_in_turn(edit rng, rng.below(noon))
   size = rng.below(noon - start.now + 1)
   var ahead = copy start
-  plan = draw_plan(edit rng, edit ahead, size)
+  plan = samples.draw_plan(edit rng, edit ahead, size)
   seats = samples.draw_seats_asking(edit rng, start.turn)
   for move in samples.every_move() {
     refusal = ahead.refusal(move) else continue

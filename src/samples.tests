@@ -62,6 +62,21 @@ pub fn draw_move(edit rng: Rng, game: Game) -> Move {
   rng.choice(legal) else :wait
 }
 
+// Draws a legal move for each of the next player's turns, and plays it while the others wait.
+pub fn draw_plan(edit rng: Rng, edit game: Game, turns: Int) -> List<Move> {
+  var plan = List<Move>()
+  for _ in 0..turns {
+    move = draw_move(edit rng, game)
+    plan.push(move)
+    game.play(move)
+    for _ in 0..2 {
+      if not game.is_over() { game.play(:wait) }
+    }
+  }
+
+  plan
+}
+
 // Draws a morning, an order, and a legal move for each player in its first turns.
 pub fn draw_game(edit rng: Rng, turns: Int) -> Game {
   timetable = setup.morning(rng.below(9999))

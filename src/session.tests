@@ -279,3 +279,81 @@ test "a changed walk can spoil a plan, but not before that move's turn" {
     "Priya, your move?",
   ]
 }
+
+fn one_line(moves: [Move]) -> Text { moves.map(move => commands.spelling(move)).join(", ") }
+
+// Plays a drawn morning twice over. The planner is given whole plans. The typist is given each move
+// at its turn, and so can't give one away. Returns how many plans were spoiled.
+fn check_drawn_plans(seed: Int) -> Int {
+  var rng = random.new(seed)
+  start = samples.draw_game(edit rng, 0)
+  seats = samples.draw_seats_asking(edit rng, Player.all[rng.below(3)])
+  var planner = Session(seats, start), shown = planner.begin()
+  var typist = Session(seats, start), typed = typist.begin()
+  var ahead = [List<Move>(); 3], told = List<Text>(), notice = List<Text>(), spoiled = 0
+  while not typed.is_last {
+    game = copy typist.game
+    player = Int(game.turn)
+    if ahead[player].is_empty() {
+      expect planner.game.history == game.history and not shown.is_last
+      prompt_at = typed.lines.size - 1
+      expect expected.unwrapped(shown.lines)
+        == expected.unwrapped(told + typed.lines[..prompt_at] + notice + typed.lines[prompt_at..])
+
+      var rehearsed = copy game
+      size = 1 + rng.below(min(1 + rng.below(noon), noon - game.now))
+      ahead[player] = samples.draw_plan(edit rng, edit rehearsed, size)
+      plan = one_line(ahead[player])
+      for line in ["look", "meetings", "shirt", "hint", "preview", "preview {plan}"] {
+        expect planner.respond(line) == typist.respond(line)
+      }
+
+      shown = planner.respond(plan)
+      told.clear()
+      notice.clear()
+      typed = typist.respond(commands.spelling(ahead[player].remove(0)))
+      continue
+    }
+
+    move = commands.spelling(ahead[player].remove(0))
+    reply = typist.respond(move)
+    if typist.game.history == game.history {
+      notice = ["\"{move}\" won't work at {clock(game.now)}."]
+      notice += reply.lines[..reply.lines.size - 1] + ["Your plan stops here."]
+      ahead[player].clear()
+      spoiled += 1
+    } else {
+      board_at = typed.lines.find_where(line => line.starts_with("== ")) else panic("no board")
+      told += typed.lines[..board_at]
+      typed = reply
+    }
+  }
+
+  expect planner.game.history == typist.game.history and shown.is_last
+  expect expected.unwrapped(shown.lines) == expected.unwrapped(told + typed.lines)
+  spoiled
+}
+
+test "plans print just what their moves would a turn at a time, less the boards" (seed: Int) {
+  _ = check_drawn_plans(seed)
+}
+
+test "some of the drawn plans are spoiled" {
+  var spoiled = 0
+  for seed in 0..20 { spoiled += check_drawn_plans(seed) }
+  expect spoiled >= 5
+}
+
+test "a plan is refused in its preview's words, and none of it is played or kept" (seed: Int) {
+  var rng = random.new(seed)
+  start = samples.draw_game_in_turn(edit rng, rng.below(noon))
+  var ahead = copy start, session = Session(samples.draw_seats_asking(edit rng, start.turn), start)
+  size = 1 + rng.below(noon - start.now)
+  legal = samples.draw_plan(edit rng, edit ahead, size)
+  for move in samples.every_move().filter(move => ahead.refusal(move) is not none) {
+    plan = one_line(legal + [move])
+    reply = session.respond(plan)
+    expect reply.lines[0].contains("won't work") and reply == session.respond("preview {plan}")
+    expect session.game.history == start.history and session.plans == [Plan {}; 3]
+  }
+}
