@@ -43,6 +43,10 @@ spec fn Session.is_asking(self) -> Bool {
   @seats.is_person(@game.turn) and @plans[Int(@game.turn)].at(@game.now) is none
 }
 
+spec fn Session.is_done(self, player: Player) -> Bool {
+  every time in @game.now..noon { @plans[Int(player)].at(time) == :wait }
+}
+
 // The game went on from those moves until noon or the next person to ask. Each move on the way was
 // a computer's, or the one that its player had planned for that time.
 spec fn played_on(moves: [Played], plans: [Plan; 3], after: Session) -> Bool {
@@ -108,6 +112,14 @@ pub fn Session.respond(edit self, line: Str) -> Reply {
   } else {
     identical(self, old self)
       and result.is_last == (commands.parse(line, old @game.turn) returns :quit)
+  }
+
+  // Whoever has typed `done` stays done, and isn't asked again, whatever the others do.
+  claim every player: Player {
+    if (old self).is_done(player)
+        or (player == old @game.turn and commands.parse(line, player) returns :done) {
+      @is_done(player) and (@game.is_over() or @game.turn != player)
+    }
   }
 
   command = commands.parse(line, @game.turn) catch mistake { return @asking([mistake.message]) }
