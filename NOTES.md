@@ -35,9 +35,9 @@ The rules that the game prints, for wet powder, reach and scoring, are in src/ru
 - The end of the input is the same as `quit`. Both stop everything for everyone and exit with 0, and nothing is saved.
 
 **Plans**
-- A line of two or more moves with commas between them is a plan. If its preview would be refused, none of it is played, and the same person is told why and asked again.
+- A line that begins with a move and has a comma is read as a plan. If it's refused, the same person is told why and asked again.
 - A plan can't be changed or taken back. A planned move that's still legal is made, even if it no longer does what its preview showed.
-- A planned move is told only once it's made, and no board is shown for it. Previews, hints and computers know nothing of anyone's plan, and nor does the check of a new plan.
+- No board is shown for a planned move. Previews, hints and computers know nothing of anyone's plan, and nor does the check of a new plan.
 - The game doesn't hide or erase what's typed, so keeping that line from the others is up to the people at the keyboard.
 
 **Matches**

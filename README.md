@@ -13,8 +13,9 @@ The game begins by printing its rules. On morning 12, you could type:
 
     meetings
     preview throw hari, invite chitra hall
-    throw hari
-    invite chitra hall
+    throw hari, invite chitra hall
+
+The last line is a plan. It throws on Hari at 9:30 and invites Chitra at 9:45, and you're next asked at 10:00.
 
 | Type | To |
 |-|-|
@@ -23,8 +24,11 @@ The game begins by printing its rules. On morning 12, you could type:
 | `invite asha well` | send her down one street to the Well (twice) |
 | `wait` | let the turn go by |
 | `done` | wait now, and for the rest of the morning |
+| `MOVE, MOVE, …` | play a plan: the first move now, and one in each of your next turns |
 | `preview MOVE, MOVE, …` | see what your next moves would do, or with no moves, which marks are coming |
 | `meetings`, `hint`, `shirt`, `look`, `help`, `quit` | do those, without taking a turn |
+
+**Plans.** A plan may hold `throw`, `sweets`, `invite` and `wait`. If its preview would be refused, none of it is played. Everyone else moves as usual in between, and the game tells of a planned move only once it's made. If somebody's move has made your next one illegal by the time that its turn comes, your plan stops there at no cost, and you're told why and asked.
 
 **Seats.** `--pink WHO`, `--green WHO` and `--blue WHO` say who plays each color. WHO is a person's name of 1 to 8 letters, or a computer: `sharp` plans chains and spoils them, and `gentle` only throws on a friend who is about to meet Uncle Om. The computers are Tara in pink, Meera in green and Kabir in blue. By default pink is You, and the others are sharp. Each person is asked by name, and `preview` and `hint` serve whoever is asked. `quit` stops the game for everyone.
 
@@ -48,7 +52,9 @@ These hold of the game's state, for every morning, whoever plays it and in which
 **Moves**
 - A move is accepted exactly when the rules allow it, and a refused move changes nothing. No player spends more than their supplies, and the computers choose only legal moves.
 - The players each move once a turn, for ten turns, going round pink, green, blue from whoever is first that morning.
-- A line that's read as a legal move makes that move for the person whose turn it is, and `done` makes that person wait. Until the next person is asked, only computers move, and those who are done wait. Nobody is asked who has typed `done` that morning. Any other line leaves the game as it was, and ends it only if it's read as `quit`.
+- A line that's read as a legal move makes that move for the person whose turn it is. A plan that passes its preview's check makes its first move, and becomes that person's plan and nobody else's. Any other line but `done` leaves the game and the plans as they were, and ends the game only if it's read as `quit`. The check itself is only tested.
+- Until the next person is asked, each move is a computer's, or the one that its player planned for that turn. A person is asked only if they've planned no move for this turn, or the rules don't allow the one that they planned. Then the rest of that plan is dropped, and nothing else drops one.
+- `done` makes that person wait for the rest of the morning, and they aren't asked again in it.
 - The gentle way of choosing throws on the first of the friends that it may throw on and who meet Uncle Om within three turns, and waits if there's none.
 - No move changes where anyone has been, or which marks have landed, and no mark comes off as time passes.
 - No player approaches a friend within one street of Uncle Om, and no move changes his walk.
@@ -69,6 +75,7 @@ These hold of the game's state, for every morning, whoever plays it and in which
 ## What's only tested
 
 - **Printed previews.** A test draws a game, its seats, whose turn it is and a plan of up to ten turns, plays the plan, and compares every word of its preview with what happened: the moves, the new stops, whom the powder reaches, the new and lost marks, and the scores. Others check where a plan is refused, that the ending prints each previewed chain whatever is thrown afterward, and that a previewed mark's points change only as the preview warned.
+- **That a plan prints what its moves would, and gives nothing away.** A test plays a drawn morning twice, once by plans, some of which get spoiled, and once by the same moves a turn at a time. It compares every word of the story, the ending, and the boards, previews and hints of whoever is asked. Another checks that a plan is refused in its preview's words. The code for boards, previews, hints and computers is never given anyone else's plan.
 - **That a seat changes no rule.** The code for the rules is never told who sits where. A test plays a morning with drawn seats, has three people type the same moves, and compares the shirts and scores.
 - **That each seat is played by whoever was chosen for it,** and that the prompt names the person whose turn it is. Both are compared on drawn games.
 - **The course of a match:** its morning numbers, the printed orders, totals and winner, and the question between mornings. These have examples.

@@ -4,6 +4,7 @@ MOVES
   invite asha well    send her one street to the Well, then back to her walk
   wait                let the turn go by
   done                wait now, and for the rest of the morning
+  throw asha, wait    play a plan: one move now, and one in each next turn
 THESE TAKE NO TURN
   preview throw asha  see what a move would do; alone, lists the coming marks
   preview throw asha, wait, sweets dev      the same for your next few turns

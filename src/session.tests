@@ -166,6 +166,11 @@ test "the rules name the players, in their order" {
     .starts_with("  Each turn Meera, Kabir and you make")
 }
 
+test "the help shows how to play a plan" {
+  expect help(relay_after([]), Seats())
+    .has("  throw asha, wait    play a plan: one move now, and one in each next turn")
+}
+
 test "a hint is for the player whose turn it is" {
   game = relay_after([:wait, :wait, :wait, :wait])
   lines = hint(game, Seats(green: "sam"))

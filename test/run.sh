@@ -25,6 +25,16 @@ done
 grep -q "That isn't a command" out
 grep -q "won't work at 12:00" out
 
+# Such a plan isn't played at all, and one that lasts until noon is.
+{
+  printf 'throw hari'
+  yes ', wait' | head -n 1000000 | tr -d '\n'
+  printf '\nthrow hari, invite chitra hall, w, w, w, w, w, w, w, w\n'
+} | "$PROGRAM" --morning 12 > out
+grep -q "won't work at 12:00" out
+test "$(grep -c '^== .*, turn ' out)" = 1
+grep -q '^Final score: You 36, Meera 118, Kabir 110.$' out
+
 # Whole matches with the longest names fit in 80 columns, and name a winner.
 for morning in $(seq 1 3 60) -9223372036854775808 9223372036854775805; do
   yes 'hint
