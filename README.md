@@ -28,7 +28,7 @@ The last line is a plan. It throws on Hari at 9:30 and invites Chitra at 9:45, a
 | `preview MOVE, MOVE, …` | see what your next moves would do, or with no moves, which marks are coming |
 | `meetings`, `hint`, `shirt`, `look`, `help`, `quit` | do those, without taking a turn |
 
-**Plans.** A plan may hold `throw`, `sweets`, `invite` and `wait`. If its preview would be refused, none of it is played. Everyone else moves as usual in between, and the game tells of a planned move only once it's made. If somebody's move has made your next one illegal by the time that its turn comes, your plan stops there at no cost, and you're told why and asked.
+**Plans.** A plan may hold `throw`, `sweets`, `invite` and `wait`. If its preview would be refused, none of it is played. Everyone else moves as usual in between, and the game tells of a planned move only once it's made. If somebody's move has made your next one illegal by the time that its turn comes, your plan stops there at no cost, and you're told why and asked. That refusal names the move, and anyone at the screen can read it. They can also read the line that you typed.
 
 **Seats.** `--pink WHO`, `--green WHO` and `--blue WHO` say who plays each color. WHO is a person's name of 1 to 8 letters, or a computer: `sharp` plans chains and spoils them, and `gentle` only throws on a friend who is about to meet Uncle Om. The computers are Tara in pink, Meera in green and Kabir in blue. By default pink is You, and the others are sharp. Each person is asked by name, and `preview` and `hint` serve whoever is asked. `quit` stops the game for everyone.
 
@@ -38,7 +38,7 @@ On a terminal it prints in color, unless `NO_COLOR` is set.
 
 ## What's proved
 
-These hold of the game's state, for every morning, whoever plays it and in whichever order. None of them is about the printed text.
+These hold of the game's state, for every morning, whoever plays it and in whichever order. None of them is about the printed text, or about how a typed line is read. Those are only tested.
 
 **Color**
 - Each mark comes from a throw that its player made, and no two throws are on the same friend at the same time. In the mark's chain, each person got the color later than the one before, within three turns, and when both were in the same place.
@@ -47,17 +47,22 @@ These hold of the game's state, for every morning, whoever plays it and in which
 
 **Scores**
 - The top mark on a patch is the one that landed last, or the newest throw's if several landed together.
-- A player scores 2 for each friend in each of their marks' chains, and 3 for each top mark. No mark counts twice. The winners are those with the highest score, and a white shirt has none.
+- A player scores 2 for each friend in each of their marks' chains, and 3 for each top mark. No mark counts twice. The players with the highest score win, and no player wins if the shirt stays white.
 
 **Moves**
 - A move is accepted exactly when the rules allow it, and a refused move changes nothing. No player spends more than their supplies, and the computers choose only legal moves.
 - The players each move once a turn, for ten turns, going round pink, green, blue from whoever is first that morning.
-- A line that's read as a legal move makes that move for the person whose turn it is. A plan that passes its preview's check makes its first move, and becomes that person's plan and nobody else's. Any other line but `done` leaves the game and the plans as they were, and ends the game only if it's read as `quit`. The check itself is only tested.
-- Until the next person is asked, each move is a computer's, or the one that its player planned for that turn. A person is asked only if they've planned no move for this turn, or the rules don't allow the one that they planned. Then the rest of that plan is dropped, and nothing else drops one.
-- `done` makes that person wait for the rest of the morning, and they aren't asked again in it.
-- The gentle way of choosing throws on the first of the friends that it may throw on and who meet Uncle Om within three turns, and waits if there's none.
+- A gentle computer picks the first friend, alphabetically, whom it may throw on and who meets Uncle Om within three turns. If there's none, it waits. That a `gentle` seat gets this computer is only tested.
 - No move changes where anyone has been, or which marks have landed, and no mark comes off as time passes.
 - No player approaches a friend within one street of Uncle Om, and no move changes his walk.
+
+**Typed lines and plans**
+- Typing a legal move makes that move, for the person whose turn it is.
+- An accepted plan's first move is made at once. The rest are made in that person's next turns, one in each, without asking. That the right plans are accepted is only tested.
+- A plan stops early only when its next move is illegal at its turn. Then the rest of it is dropped, and that person is asked.
+- `done` makes that person wait for the rest of the morning, and they aren't asked again in it.
+- No move is made for a person unless they typed it, planned it or are done.
+- Any other line leaves the game and the plans as they were, and no line but `quit` ends a morning early.
 
 **Walks**
 - Sweets and invitations change only that friend's walk, and nobody ever walks more than one street in a turn.
@@ -65,17 +70,17 @@ These hold of the game's state, for every morning, whoever plays it and in which
 
 **Matches**
 - Pink goes first on a match's first morning, green on the second and blue on the third. Only a morning that was played to noon counts.
-- After each morning, a player's total is the sum of their scores so far. The winners are those with the highest total, and there are none if every shirt stayed white.
+- After each morning, a player's total is the sum of their scores so far. The players with the highest total win, and no player wins if every shirt stayed white.
 
 ## What's checked each time a morning is made
 
 - Its walks follow the streets.
-- At least five friends meet Uncle Om, and a throw from out of his sight reaches him through at least four. Walks are drawn until some pass, and it's proved that no others are used. That the drawing ends is only tested.
+- Before any move changes a walk, at least five friends meet Uncle Om, and a throw from out of his sight reaches him through at least four. Walks are drawn until some pass, and it's proved that no others are used. That the drawing ends is only tested.
 
 ## What's only tested
 
 - **Printed previews.** A test draws a game, its seats, whose turn it is and a plan of up to ten turns, plays the plan, and compares every word of its preview with what happened: the moves, the new stops, whom the powder reaches, the new and lost marks, and the scores. Others check where a plan is refused, that the ending prints each previewed chain whatever is thrown afterward, and that a previewed mark's points change only as the preview warned.
-- **That a plan prints what its moves would, and gives nothing away.** A test plays a drawn morning twice, once by plans, some of which get spoiled, and once by the same moves a turn at a time. It compares every word of the story, the ending, and the boards, previews and hints of whoever is asked. Another checks that a plan is refused in its preview's words. The code for boards, previews, hints and computers is never given anyone else's plan.
+- **That a plan prints what its moves would, and tells of no move before its turn.** A test plays a drawn morning twice, once by plans, some of which get spoiled, and once by the same moves a turn at a time. It compares every word of the story, the ending, and the boards, previews and hints of whoever is asked. Another checks that a plan is refused in its preview's words. The code for boards, previews, hints and computers is never given anyone else's plan.
 - **That a seat changes no rule.** The code for the rules is never told who sits where. A test plays a morning with drawn seats, has three people type the same moves, and compares the shirts and scores.
 - **That each seat is played by whoever was chosen for it,** and that the prompt names the person whose turn it is. Both are compared on drawn games.
 - **The course of a match:** its morning numbers, the printed orders, totals and winner, and the question between mornings. These have examples.
