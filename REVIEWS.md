@@ -14,3 +14,27 @@ NOTES.md gives each of these as a rule, so none is counted as a bug. The first t
 2. **A plan's own line stays on the screen.** After Priya types `throw hari, invite chitra hall`, it's 29 lines above Sam's prompt, where Sam can read it before choosing a move. Should the game hide or erase it?
 3. **A plan goes on spending supplies after it has become useless.** Priya's `preview wait, throw hari` gives 27 points, and Priya types that plan. Sam types `invite hari pond`, and Jo `done`. The throw is still legal, so it's made at 9:45, and Priya is heading for 0 with one powder fewer. Should a plan stop when a walk changes?
 4. **Moves typed between a match's mornings are dropped without a word.** With `--morning 12 --match`, `throw bilal, wait` at "Ready for the next morning?" only begins morning 13. The earlier ticket asked for that ("go on at any line but `quit`"), and it costs no turn.
+
+## 2027-01-08, at dcf689f: no bug found
+
+This looked where the review above didn't. Its four points are still open.
+
+### What I tried
+- **The sharp computers, the hints and the printed text,** in 2,000 runs of the built program (3,582 mornings, with drawn seats, alone and in matches) against a model in another language. I compared 39,040 sharp moves, every word of the story, and every word of 48,730 boards, hints, lists of meetings, shirts and previews. All agreed, and no line was over 80 columns. The model's weights for sharp play came from the code, so this doesn't show that they're good.
+- **Whether sharp play makes sense,** on each of mornings 1 to 9999. That gave the two points below.
+- **Earlier versions.** On 1,000 drawn inputs with one command a line, the game printed just what it did before seats (a8530b3) and before plans (65b6e61), apart from the help.
+- **The terminal:** 50 matches in color against their plain text, names that contain a color, `TERM=dumb`, repeated options, non-blocking input a byte at a time, a byte-order mark, signals to resize, stop and continue, and 11 idle minutes at a move's prompt and between mornings.
+
+### For the owner to decide
+Neither is counted as a bug. The seats ticket says that a sharp computer "plays as the rivals do now" and that a hint is what one would do, and both cases keep the rules in NOTES.md.
+
+1. **The hint for a game's very last move can turn a sure win into a loss.** With `--morning 3914 --pink sharp --blue jo`, type these lines:
+
+       wait, wait, wait, throw farid, invite esha neem
+       throw dev
+       throw dev
+       wait, wait
+       hint
+
+   It's 11:45, and nobody moves after Jo. `wait` wins, with Tara 44, Meera 53, Jo 58. The hint is `invite asha ghat`, which gains Jo nothing and loses, with Tara 41, Meera 60, Jo 58. Its preview does show those scores. Morning 7385 has such a last move too, when all three are sharp. Should hints and sharp computers play to win, whoever is leading?
+2. **A sharp computer, or someone who follows the hints, can still sit out a whole morning.** With `--morning 261` and `done`, Kabir waits ten times and scores 0, though he had a throw worth 21 at 9:30. With `--morning 21 --pink sharp --blue jo`, the hint is to wait in all ten turns, and Jo scores 0, though `throw esha` at 9:30 and then `done` scores 8. The later turns that the powder was saved for come to nothing once the others have moved. With three sharp players, Kabir never throws on 505 of mornings 1 to 9999 (12 is one), Meera on 47, and Tara on none. With the default seats and `done`, Kabir never throws on 13. Should a player who moves later in the turn save less?
