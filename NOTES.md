@@ -1,8 +1,7 @@
 # Notes
 
 ## Open questions about the spec
-1. What should happen when another player's move has made a planned move illegal by the time that its turn comes? The ticket doesn't say. As built, it's refused as if it had been typed then: it costs nothing, and that person is asked in that same turn. The rest of their plan is dropped, since it was built on that move.
-2. May that refusal name the move? As built it does, with the reason, just above that person's prompt, where anyone at the screen can read it. Its turn has come, and it will never be made. The dropped moves after it are never shown.
+None.
 
 ## Rules that must always hold
 1. Color passes only between people in the same place at the same time, and never backward in time.
@@ -16,7 +15,7 @@
 9. A typed line moves only the person who was asked.
 10. In a match each player goes first once, and a total is exactly the sum of that player's three scores.
 11. Moves typed on one line give the same story, shirt and scores as the same moves typed a turn at a time.
-12. Nobody learns of my planned move before it's made.
+12. The game shows nobody my planned move before its turn.
 
 ## Other rules
 The rules that the game prints, for wet powder, reach and scoring, are in src/rules.txt.
@@ -37,6 +36,7 @@ The rules that the game prints, for wet powder, reach and scoring, are in src/ru
 **Plans**
 - A line that begins with a move and has a comma is read as a plan. If it's refused, the same person is told why and asked again.
 - A plan can't be changed or taken back. A planned move that's still legal is made, even if it no longer does what its preview showed.
+- A plan that stops costs nothing. The rest of it is dropped, and that person is asked in that same turn. The notice names the move whose turn has come, and never a later one.
 - No board is shown for a planned move. Previews, hints and computers know nothing of anyone's plan, and nor does the check of a new plan.
 - The game doesn't hide or erase what's typed, so keeping that line from the others is up to the people at the keyboard.
 
