@@ -99,6 +99,7 @@ test "three computers play a match, and nobody is asked" with scenarios {
   })
 }
 
+const family_morning = "--morning 12 --pink priya --green sam --blue jo"
 const family_match = "--morning 12 --match --pink priya --green sam --blue jo"
 const all_done = "done\ndone\ndone\n"
 
@@ -229,16 +230,16 @@ test "a plan may last until noon, and no longer" with scenarios {
 
 test "the others are asked during a plan, and learn of its moves once they're made" with scenarios {
   with_tool(() => {
-    family = "--morning 12 --pink priya --green sam --blue jo"
     after = "preview throw asha\nthrow asha\n{all_done}"
-    printed = run_command(family, input: "throw hari, invite chitra hall\n{after}").stdout
+    printed = run_command(family_morning, input: "throw hari, invite chitra hall\n{after}").stdout
     expect stops(printed) == "9:30 Priya 9:30 Sam Sam 9:30 Jo 9:45 Sam 10:00 Priya"
     expect printed.contains("\nFinal score: Priya 16, Sam 31, Jo 0.\n")
 
     replies = replies_in(printed)
     expect lines_with(replies[1], ["Priya (pink)"])[0]
       .ends_with("invitations 2    score 0, heading for 0")
-    expect replies[..4] == replies_in(run_command(family, input: "throw hari\n{after}").stdout)[..4]
+    expect replies[..4]
+      == replies_in(run_command(family_morning, input: "throw hari\n{after}").stdout)[..4]
     expect replies[4].contains("\nPriya invites Chitra down the street to the Hall.\n")
   })
 }
@@ -250,5 +251,35 @@ test "several plans go on at once, in a match's order" with scenarios {
     expect stops(printed)
       == "9:30 Priya 9:30 Sam 9:30 Jo Ready 9:30 Sam 9:30 Jo 9:30 Priya 10:00 Sam 10:15 Priya Ready"
     expect printed.contains("\nMatch after 2 of 3: Priya 7, Sam 8, Jo 0.\n")
+  })
+}
+
+test "a plan stops before a throw that has lost its marks, which can still be typed"
+    with scenarios {
+  spoiler = each("invite hari pond", "sweets asha")  // The sweets leave Hari's own walk alone.
+  with_tool(() => {
+    typed = "wait, throw hari\n{spoiler}\ndone\nthrow hari\n"
+    printed = run_command(family_morning, input: typed).stdout
+    expect stops(printed) == "9:30 Priya 9:30 Sam 9:30 Jo 9:45 Priya 9:45 Sam"
+
+    replies = replies_in(printed)
+    expect replies[3].lines().last()
+      == `"throw hari" would no longer mark the shirt. Your plan stops here.`
+    expect replies[3].count("powder 3") == 3
+    expect replies[4].starts_with("\nPriya throws pink on Hari")
+  })
+}
+
+test "a plan goes on if its throw keeps a mark, is saved by the plan, or had none" with scenarios {
+  (plan, spoiler, points) = each(
+    ("wait, throw hari", "sweets chitra", 7),
+    ("wait, throw hari, sweets esha", "invite hari pond", 25),
+    ("wait, throw dev", "invite hari pond", 0),
+  )
+  with_tool(() => {
+    printed = run_command(family_morning, input: "{plan}\n{spoiler}\n{all_done}").stdout
+    expect printed.count("Priya throws pink") == 1 and not printed.contains("stops here")
+    expect printed.contains("\nFinal score: Priya {points}, Sam 0, Jo 0.\n")
+    expect printed.contains("\nUncle Om wins") == (points == 0)
   })
 }
