@@ -287,15 +287,36 @@ test "a changed walk can spoil a plan, but not before that move's turn" {
 
 fn one_line(moves: [Move]) -> Text { moves.map(move => commands.spelling(move)).join(", ") }
 
+// Plays a plan up to its first illegal move while the others wait, and lists the times of that
+// player's throws that then mark the shirt.
+fn marking_times(game: Game, plan: [Move]) -> List<Time> {
+  var ahead = copy game
+  while not ahead.is_over() {
+    move: Move = if ahead.turn == game.turn {
+      plan.get(ahead.now - game.now) else :wait
+    } else {
+      :wait
+    }
+
+    ahead.play(move) catch _ { break }
+  }
+
+  own = Shirt.at(ahead, noon).marks.filter(mark => mark.throw.player == game.turn)
+  own.map(mark => mark.throw.time)
+}
+
+type Stop = illegal | marks_lost
+
 // Plays a drawn morning twice over. The planner is given whole plans. The typist is given each move
-// at its turn, and so can't give one away. Returns how many plans were spoiled.
-fn check_drawn_plans(seed: Int) -> Int {
+// at its turn, and so can't give one away. Returns why each spoiled plan stopped.
+fn check_drawn_plans(seed: Int) -> List<Stop> {
   var rng = random.new(seed)
   start = samples.draw_game(edit rng, 0)
   seats = samples.draw_seats_asking(edit rng, Player.all[rng.below(3)])
   var planner = Session(seats, start), shown = planner.begin()
   var typist = Session(seats, start), typed = typist.begin()
-  var ahead = [List<Move>(); 3], told = List<Text>(), notice = List<Text>(), spoiled = 0
+  var ahead = [List<Move>(); 3], told = List<Text>(), notice = List<Text>()
+  var previewed = [List<Time>(); 3], stops = List<Stop>()
   while not typed.is_last {
     game = copy typist.game
     player = Int(game.turn)
@@ -308,6 +329,7 @@ fn check_drawn_plans(seed: Int) -> Int {
       var rehearsed = copy game
       size = 1 + rng.below(min(1 + rng.below(noon), noon - game.now))
       ahead[player] = samples.draw_plan(edit rng, edit rehearsed, size)
+      previewed[player] = marking_times(game, ahead[player])
       plan = one_line(ahead[player])
       for line in ["look", "meetings", "shirt", "hint", "preview", "preview {plan}"] {
         expect planner.respond(line) == typist.respond(line)
@@ -320,13 +342,23 @@ fn check_drawn_plans(seed: Int) -> Int {
       continue
     }
 
+    is_wasted = game.refusal(ahead[player][0]) is none
+      and previewed[player].has(game.now)
+      and not marking_times(game, ahead[player]).has(game.now)
     move = commands.spelling(ahead[player].remove(0))
+    if is_wasted {
+      notice = ["\"{move}\" would no longer mark the shirt.", "Your plan stops here."]
+      ahead[player].clear()
+      stops.push(:marks_lost)
+      continue
+    }
+
     reply = typist.respond(move)
     if typist.game.history == game.history {
       notice = ["\"{move}\" won't work at {clock(game.now)}."]
       notice += reply.lines[..reply.lines.size - 1] + ["Your plan stops here."]
       ahead[player].clear()
-      spoiled += 1
+      stops.push(:illegal)
     } else {
       board_at = typed.lines.find_where(line => line.starts_with("== ")) else panic("no board")
       told += typed.lines[..board_at]
@@ -336,17 +368,17 @@ fn check_drawn_plans(seed: Int) -> Int {
 
   expect planner.game.history == typist.game.history and shown.is_last
   expect expected.unwrapped(shown.lines) == expected.unwrapped(told + typed.lines)
-  spoiled
+  stops
 }
 
 test "plans print just what their moves would a turn at a time, less the boards" (seed: Int) {
   _ = check_drawn_plans(seed)
 }
 
-test "some of the drawn plans are spoiled" {
-  var spoiled = 0
-  for seed in 0..20 { spoiled += check_drawn_plans(seed) }
-  expect spoiled >= 5
+test "some of the drawn plans are spoiled in each way" {
+  var stops = List<Stop>()
+  for seed in 0..20 { stops += check_drawn_plans(seed) }
+  for kind in Stop.all { expect stops.count(stop => stop == kind) >= 5 }
 }
 
 test "a plan is refused in its preview's words, and none of it is played or kept" (seed: Int) {
