@@ -16,6 +16,7 @@ None.
 10. In a match each player goes first once, and a total is exactly the sum of that player's three scores.
 11. Moves typed on one line give the same story, shirt and scores as the same moves typed a turn at a time.
 12. The game shows nobody my planned move before its turn.
+13. A plan never spends powder on a throw that has already lost all its marks.
 
 ## Other rules
 The rules that the game prints, for wet powder, reach and scoring, are in src/rules.txt.
@@ -35,7 +36,8 @@ The rules that the game prints, for wet powder, reach and scoring, are in src/ru
 
 **Plans**
 - A line that begins with a move and has a comma is read as a plan. If it's refused, the same person is told why and asked again.
-- A plan can't be changed or taken back. A planned move that's still legal is made, even if it no longer does what its preview showed.
+- A plan can't be changed or taken back. It stops just before an illegal move, or a throw that left a mark in the plan's preview when it was typed and would now leave none by noon. "Now" supposes that everyone else waits, and that the rest of the plan is played up to its first illegal move.
+- A throw that's illegal gets the notice for that, whatever became of its marks. One that would now leave other marks than its preview's is made.
 - A plan that stops costs nothing. The rest of it is dropped, and that person is asked in that same turn. The notice names the move whose turn has come, and never a later one.
 - No board is shown for a planned move. Previews, hints and computers know nothing of anyone's plan, and nor does the check of a new plan.
 - The game doesn't hide or erase what's typed, so keeping that line from the others is up to the people at the keyboard.

@@ -28,7 +28,9 @@ The last line is a plan. It throws on Hari at 9:30 and invites Chitra at 9:45, a
 | `preview MOVE, MOVE, …` | see what your next moves would do, or with no moves, which marks are coming |
 | `meetings`, `hint`, `shirt`, `look`, `help`, `quit` | do those, without taking a turn |
 
-**Plans.** A plan may hold `throw`, `sweets`, `invite` and `wait`. If its preview would be refused, none of it is played. Everyone else moves as usual in between, and the game tells of a planned move only once it's made. If somebody's move has made your next one illegal by the time that its turn comes, your plan stops there at no cost, and you're told why and asked. That refusal names the move, and anyone at the screen can read it. They can also read the line that you typed.
+**Plans.** A plan may hold `throw`, `sweets`, `invite` and `wait`. If its preview would be refused, none of it is played. Everyone else moves as usual in between, and the game tells of a planned move only once it's made.
+
+Your plan stops just before a move that has become illegal, or a throw that marked the shirt in the plan's preview and now wouldn't, even with the rest of the plan. That costs nothing: the rest is dropped, and you're told why and asked. You may still type a throw that has lost its marks. Every other legal planned move is made, even for fewer points than its preview showed. The notice names the move whose turn has come, and anyone at the screen can read it. They can also read the line that you typed.
 
 **Seats.** `--pink WHO`, `--green WHO` and `--blue WHO` say who plays each color. WHO is a person's name of 1 to 8 letters, or a computer: `sharp` plans chains and spoils them, and `gentle` only throws on a friend who is about to meet Uncle Om. The computers are Tara in pink, Meera in green and Kabir in blue. By default pink is You, and the others are sharp. Each person is asked by name, and `preview` and `hint` serve whoever is asked. `quit` stops the game for everyone.
 
@@ -59,7 +61,8 @@ These hold of the game's state, for every morning, whoever plays it and in which
 **Typed lines and plans**
 - Typing a legal move makes that move, for the person whose turn it is.
 - An accepted plan's first move is made at once. The rest are made in that person's next turns, one in each, without asking. That the right plans are accepted is only tested.
-- A plan stops early only when its next move is illegal at its turn. Then the rest of it is dropped, and that person is asked.
+- A plan stops early only when its next move is illegal at its turn, or is a throw that's found to have lost all its marks. Then the rest of it is dropped, and that person is asked.
+- A throw that was planned for a later turn is never made if it's found to have lost all its marks. Finding that is only tested.
 - `done` makes that person wait for the rest of the morning, and they aren't asked again in it.
 - No move is made for a person unless they typed it, planned it or are done.
 - Any other line leaves the game and the plans as they were, and no line but `quit` ends a morning early.
@@ -81,6 +84,7 @@ These hold of the game's state, for every morning, whoever plays it and in which
 
 - **Printed previews.** A test draws a game, its seats, whose turn it is and a plan of up to ten turns, plays the plan, and compares every word of its preview with what happened: the moves, the new stops, whom the powder reaches, the new and lost marks, and the scores. Others check where a plan is refused, that the ending prints each previewed chain whatever is thrown afterward, and that a previewed mark's points change only as the preview warned.
 - **That a plan prints what its moves would, and tells of no move before its turn.** A test plays a drawn morning twice, once by plans, some of which get spoiled, and once by the same moves a turn at a time. It compares every word of the story, the ending, and the boards, previews and hints of whoever is asked. Another checks that a plan is refused in its preview's words. The code for boards, previews, hints and computers is never given anyone else's plan.
+- **Which planned throws have lost their marks.** The test of drawn plans works that out for itself, and expects a stop at just those.
 - **That a seat changes no rule.** The code for the rules is never told who sits where. A test plays a morning with drawn seats, has three people type the same moves, and compares the shirts and scores.
 - **That each seat is played by whoever was chosen for it,** and that the prompt names the person whose turn it is. Both are compared on drawn games.
 - **The course of a match:** its morning numbers, the printed orders, totals and winner, and the question between mornings. These have examples.

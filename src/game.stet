@@ -279,3 +279,8 @@ pub fn Game.marks_until(self, time: Time) -> List<Mark> {
 
   marks
 }
+
+// Says whether a throw, made or not, marks the shirt by noon on the walks as they stand.
+pub fn Game.would_mark(self, throw: Throw) -> Bool {
+  not @trail_until(throw, noon).marks.is_empty()
+}

@@ -16,20 +16,25 @@ pub fn Snag.message(self) -> Text {
   "\"{commands.spelling(@move)}\" won't work at {clock(@time)}. {@excuse}"
 }
 
-// Returns the game after the plan, if everyone else waits, or fails at its first illegal move.
+// Plays the plan while everyone else waits. At its first illegal move, this stops there and fails.
 // The plan is for the player whose turn it is, with a move for this turn and each of the next.
-pub fn rehearse(game: Game, plan: [Move]) -> Game {
-  var planned = copy game
+pub fn play_ahead(edit game: Game, plan: [Move]) {
+  player = game.turn
   for move in plan {
-    planned.play(move) catch refusal {
-      fail Snag { move, time: planned.now, excuse: story.excuse(planned, refusal) }
+    game.play(move) catch refusal {
+      fail Snag { move, time: game.now, excuse: story.excuse(game, refusal) }
     }
 
-    while planned.turn != game.turn and not planned.is_over() {
-      planned.play(:wait) catch _ { panic("a rival can always wait") }
+    while game.turn != player and not game.is_over() {
+      game.play(:wait) catch _ { panic("a rival can always wait") }
     }
   }
+}
 
+// Returns the game after the whole plan, if everyone else waits.
+pub fn rehearse(game: Game, plan: [Move]) -> Game {
+  var planned = copy game
+  play_ahead(edit planned, plan)
   planned
 }
 

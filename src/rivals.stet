@@ -43,7 +43,7 @@ fn later_chances(game: Game) -> Int {
     has_chance = Friend.all
       .filter(friend => not is_in_sight(scenes[time], friend))
       .map(friend => Throw { player: game.turn, friend, time })
-      .any(throw => not game.trail_until(throw, noon).marks.is_empty())
+      .any(throw => game.would_mark(throw))
     if has_chance { chances += 1 }
   }
 

@@ -5,6 +5,7 @@ import ./ending
 import ./game { Game, Move, Played, Supply }
 import ./gentle
 import ./people { Player, uncle }
+import ./powder { Throw }
 import ./preview { Snag }
 import ./prose { labeled, listing, paragraph }
 import ./rivals
@@ -18,7 +19,35 @@ const commands_page: Str = embed "commands.txt"
 pub data Reply { lines: List<Text>, is_last: Bool = false }
 
 // A person's moves, one for each turn from `start` on.
-data Plan { start: Time = 0, moves: List<Move> = [] }
+data Plan {
+  start: Time = 0,
+  moves: List<Move> = [],
+  marking: List<Throw> = [],  // The throws that left a mark in its preview, when it was typed.
+}
+
+// Makes a plan for the player whose turn it is, or fails as its preview would.
+fn Plan.previewed(game: Game, moves: List<Move>) -> Plan {
+  claim succeeds == (preview.rehearse(game, moves) returns _)
+  claim if succeeds { result.start == game.now and result.moves == moves }
+
+  planned = preview.rehearse(game, moves)
+  marking = planned.throws_until(noon).filter(throw => planned.would_mark(throw))
+  Plan { start: game.now, moves, marking }
+}
+
+fn Plan.waiting(start: Time) -> Plan { Plan { start, moves: List.filled(noon - start, :wait) } }
+
+// Says whether the plan's move for this turn is a throw that marked the shirt in its preview, and
+// now wouldn't. The rest of the plan counts, as far as it's legal, since it may change a walk.
+fn Plan.has_lost_marks(self, game: Game) -> Bool {
+  some(:throw(friend)) = @moves.get(game.now - @start) else return false
+  throw = Throw { player: game.turn, friend, time: game.now }
+  if not @marking.has(throw) { return false }
+
+  var ahead = copy game
+  preview.play_ahead(edit ahead, @moves[game.now - @start..]) catch _ {}
+  not ahead.would_mark(throw)
+}
 
 // Plans are kept out of the game, which is all that the board, previews, hints and computers see.
 pub type Session {
@@ -26,6 +55,10 @@ pub type Session {
   pub readonly game: Game,
   plans: [Plan; 3] = [Plan {}; 3],  // Each player's latest. To be done is to plan only waits.
 }
+  // Only people have plans.
+  claim every player: Player {
+    @seats.is_person(player) or @plans[Int(player)].moves.is_empty()
+  }
 
 pub fn Session.new(take seats: Seats, take game: Game) -> Session { Session { seats, game } }
 
@@ -61,13 +94,13 @@ spec fn played_on(moves: [Played], plans: [Plan; 3], after: Session) -> Bool {
     and kept_plans(plans, after)
 }
 
-// A plan is dropped only at its player's turn, and when the rules don't allow its next move.
+// A plan is dropped only at its player's turn, when its next move is illegal or has lost its marks.
 spec fn kept_plans(plans: [Plan; 3], after: Session) -> Bool {
   game = after.game
   every player: Player {
     (plan, kept) = (plans[Int(player)], after.plans[Int(player)])
     if player == game.turn and game.now < noon and plan.at(game.now) is some(move) {
-      not game.allows(move) and kept.moves.is_empty()
+      (not game.allows(move) or plan.has_lost_marks(game)) and kept.moves.is_empty()
     } else {
       kept == plan
     }
@@ -79,11 +112,11 @@ spec fn took_one_turn(before: Game, plans: [Plan; 3], after: Session, move: Move
   played_on(before.history + [Played { player: before.turn, time: before.now, move }], plans, after)
 }
 
-// The person who was asked made the first of those moves now, and has the rest as their plan.
-spec fn followed(before: Session, after: Session, moves: List<Move>) -> Bool {
+// The person who was asked took up that plan, and made its first move now.
+spec fn followed(before: Session, after: Session, plan: Plan) -> Bool {
   var plans = before.plans
-  plans[Int(before.game.turn)] = Plan { start: before.game.now, moves }
-  moves.first() is some(move) and took_one_turn(before.game, plans, after, move)
+  plans[Int(before.game.turn)] = plan
+  plan.moves.first() is some(move) and took_one_turn(before.game, plans, after, move)
 }
 
 // Plays until somebody has to be asked.
@@ -104,11 +137,10 @@ pub fn Session.respond(edit self, line: Str) -> Reply {
   claim if commands.parse(line, old @game.turn) returns :play(move) and (old @game).allows(move) {
     took_one_turn(old @game, old @plans, self, move) and result.is_last == @game.is_over()
   } else if commands.parse(line, old @game.turn) returns :plan(moves)
-      and preview.rehearse(old @game, moves) returns _ {
-    followed(old self, self, moves) and result.is_last == @game.is_over()
+      and Plan.previewed(old @game, moves) returns plan {
+    followed(old self, self, plan) and result.is_last == @game.is_over()
   } else if commands.parse(line, old @game.turn) returns :done {
-    followed(old self, self, List.filled(noon - old @game.now, :wait))
-      and result.is_last == @game.is_over()
+    followed(old self, self, Plan.waiting(old @game.now)) and result.is_last == @game.is_over()
   } else {
     identical(self, old self)
       and result.is_last == (commands.parse(line, old @game.turn) returns :quit)
@@ -126,10 +158,10 @@ pub fn Session.respond(edit self, line: Str) -> Reply {
   match command {
     :play(move) => @take_turn(move)
     :plan(moves) => {
-      _ = preview.rehearse(@game, moves) catch snag { return @asking(paragraph(snag.message())) }
-      @follow(moves)
+      plan = Plan.previewed(@game, moves) catch snag { return @asking(paragraph(snag.message())) }
+      @follow(plan)
     }
-    :done => @follow(List.filled(noon - @game.now, :wait))
+    :done => @follow(Plan.waiting(@game.now))
     :preview(plan) => @asking(preview.report(@game, @seats, plan))
     :meetings => @asking(board.meetings(@game))
     :look => @asking(board.overview(@game, @seats))
@@ -183,9 +215,11 @@ fn Session.take_turn(edit self, move: Move) -> Reply {
 }
 
 // Makes the first move now, and keeps the others for the asked person's next turns.
-fn Session.follow(edit self, moves: List<Move>) -> Reply {
-  @plans[Int(@game.turn)] = Plan { start: @game.now, moves: copy moves }
-  @take_turn(moves[0])
+fn Session.follow(edit self, plan: Plan) -> Reply {
+  proved require @seats.is_person(@game.turn)
+
+  @plans[Int(@game.turn)] = plan
+  @take_turn(plan.moves[0])
 }
 
 // Moves for those who aren't asked, and tells what has happened since the first `told` moves.
@@ -195,13 +229,13 @@ fn Session.play_on(edit self, told: Size) -> Reply {
 
   var notice = List<Text>()
   while not @game.is_over() and @unasked_move() is some(move) {
-    // Computers choose only legal moves, but another player's move can spoil a person's plan.
-    @game.play(move) catch refusal {
-      snag = Snag { move, time: @game.now, excuse: story.excuse(@game, refusal) }
-      notice = paragraph("{snag.message()} Your plan stops here.")
+    if @reason_to_stop(move) is some(reason) {
+      notice = paragraph("{reason} Your plan stops here.")
       @plans[Int(@game.turn)] = Plan {}
       break
     }
+
+    @play_unasked(move)
   }
 
   var lines: List<Text> = [""]
@@ -211,6 +245,24 @@ fn Session.play_on(edit self, told: Size) -> Reply {
   }
 
   @asking(lines + board.overview(@game, @seats) + notice)
+}
+
+// Computers have no plan and choose only legal moves, but another's move can spoil a person's plan.
+fn Session.reason_to_stop(self, move: Move) -> Text? {
+  if @game.refusal(move) is some(refusal) {
+    Snag { move, time: @game.now, excuse: story.excuse(@game, refusal) }.message()
+  } else if @plans[Int(@game.turn)].has_lost_marks(@game) {
+    "\"{commands.spelling(move)}\" would no longer mark the shirt."
+  } else {
+    none
+  }
+}
+
+fn Session.play_unasked(edit self, move: Move) {
+  // No plan spends powder on a throw that has lost all its marks.
+  proved require not @plans[Int(@game.turn)].has_lost_marks(@game)
+
+  @game.play(move) catch _ { panic("a plan stops before an illegal move") }
 }
 
 // Returns none if the player whose turn it is has to be asked.

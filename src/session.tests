@@ -285,6 +285,31 @@ test "a changed walk can spoil a plan, but not before that move's turn" {
   ]
 }
 
+test "the rest of a plan can save a throw's marks, but only up to its first illegal move" {
+  start = Session(Seats("priya", "sam", "jo"), Game(setup.morning(12)))
+
+  // In both plans the sweets would save the throw, and Sam makes the invitation illegal.
+  var saved = copy start, stopped = copy start
+  _ = type_lines(edit saved, ["w, throw esha, sweets farid, invite dev hall", "i dev mill", "done"])
+  expect moves_of(saved, :pink) == ["wait", "throw esha"]
+
+  typed = ["w, throw hari, invite hari well, sweets hari", "i hari pond", "done"]
+  expect type_lines(edit stopped, typed)[2].lines.last_items(2)
+    == [`"throw hari" would no longer mark the shirt. Your plan stops here.`, "Priya, your move?"]
+}
+
+test "an illegal throw is refused as such, even if it has lost its marks too" {
+  var session = Session(Seats("priya", "sam", "jo"), Game(setup.morning(12)))
+  typed = ["wait, throw hari", "wait, throw hari", "invite hari pond", "throw hari"]
+  replies = type_lines(edit session, typed)
+  expect replies[2].lines.any(line => line.contains("would no longer mark"))
+  expect replies[3].lines.last_items(3) == [
+    `"throw hari" won't work at 9:45. Hari is busy with another player this turn.`,
+    "Your plan stops here.",
+    "Sam, your move?",
+  ]
+}
+
 fn one_line(moves: [Move]) -> Text { moves.map(move => commands.spelling(move)).join(", ") }
 
 // Plays a plan up to its first illegal move while the others wait, and lists the times of that
@@ -377,8 +402,9 @@ test "plans print just what their moves would a turn at a time, less the boards"
 
 test "some of the drawn plans are spoiled in each way" {
   var stops = List<Stop>()
-  for seed in 0..20 { stops += check_drawn_plans(seed) }
-  for kind in Stop.all { expect stops.count(stop => stop == kind) >= 5 }
+  for seed in 0..40 { stops += check_drawn_plans(seed) }
+  expect stops.count(stop => stop is :illegal) >= 10
+  expect stops.count(stop => stop is :marks_lost) >= 5
 }
 
 test "a plan is refused in its preview's words, and none of it is played or kept" (seed: Int) {
