@@ -283,3 +283,21 @@ test "a plan goes on if its throw keeps a mark, is saved by the plan, or had non
     expect printed.contains("\nUncle Om wins") == (points == 0)
   })
 }
+
+// Lists the three moves that were told just before 9:45, without their places.
+fn first_turn(printed: Str) -> List<Str> {
+  told = printed.cut_text("\nThe clock moves on").0
+  told.lines().last_items(3).map(line => line.cut_text(" at ").0)
+}
+
+test "a sharp computer throws at its first chance, in place of a wait" with scenarios {
+  with_tool(() => {
+    printed = run_command("--morning 261", input: "done\n").stdout
+    expect first_turn(printed)[1..] == ["Meera throws green on Hari", "Kabir throws blue on Asha"]
+    expect printed.contains("\nFinal score: You 0, Meera 56, Kabir 46.\n")
+
+    planned = run_command("--morning 12", input: "throw hari, invite chitra hall\ndone\n").stdout
+    expect first_turn(planned)[1..] == ["Meera throws green on Gita", "Kabir throws blue on Chitra"]
+    expect planned.contains("\nFinal score: You 28, Meera 117, Kabir 111.\n")
+  })
+}

@@ -215,6 +215,23 @@ test "someone who is done isn't asked again, and the morning plays out when all 
   expect tops.all(line => line.starts_with("  top   green") and line[18..].starts_with("Sam > "))
 }
 
+// Asks for a hint, and returns its move as it's typed.
+fn hinted(edit session: Session) -> Text {
+  session.respond("hint").lines[0].trim_prefix("Try: ").cut('.').0
+}
+
+test "a person who plays each hint doesn't sit out the morning" {
+  var session = Session(Seats("sharp", blue: "jo"), Game(setup.morning(21))), last = session.begin()
+  expect session.game.history.map(played => played.move) == [:throw(:esha), :throw(:bilal)]
+  expect hinted(edit session) == "throw farid"
+  while not last.is_last {
+    line = hinted(edit session)
+    last = session.respond(line)
+  }
+
+  expect last.lines.has("Final score: Tara 9, Meera 11, Jo 4.")
+}
+
 test "a person who plays each hint leaves the shirt that a sharp computer would" {
   var session = Session(Seats(green: "sam"), Game(setup.morning(12))), last = session.begin()
   yours = ["throw hari", "invite chitra hall", "done"]
@@ -222,7 +239,7 @@ test "a person who plays each hint leaves the shirt that a sharp computer would"
     line: Text = if session.game.turn is :pink {
       yours[session.game.now]
     } else {
-      session.respond("hint").lines[0].trim_prefix("Try: ").cut('.').0
+      hinted(edit session)
     }
 
     last = session.respond(line)
