@@ -61,10 +61,22 @@ pub fn legal_moves(game: Game) -> List<Move> {
   moves.filter(move => game.refusal(move) is none)
 }
 
+spec fn has_thrown(game: Game) -> Bool {
+  game.history.any(played => played.player == game.turn and played.move is :throw(_))
+}
+
 // Picks a move for the player whose turn it is. Waiting is listed first, so it wins a tie.
 pub fn choose(game: Game) -> Move {
   require not game.is_over()
   claim game.refusal(result) is none
+
+  // It never waits with all its powder while a throw would mark the shirt.
+  claim if result is :wait and not has_thrown(game) {
+    every friend: Friend {
+      throw = Throw { player: game.turn, friend, time: game.now }
+      if game.allows(:throw(friend)) { game.trail_until(throw, noon).marks.is_empty() }
+    }
+  }
 
   legal_moves(game).max_by(move => worth(game, move)) else panic("a player can always wait")
 }
