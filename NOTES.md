@@ -17,6 +17,7 @@ None.
 11. Moves typed on one line give the same story, shirt and scores as the same moves typed a turn at a time.
 12. The game shows nobody my planned move before its turn.
 13. A plan never spends powder on a throw that has already lost all its marks.
+14. A sharp computer or a hint never waits with all its powder while a throw would mark the shirt.
 
 ## Other rules
 The rules that the game prints, for wet powder, reach and scoring, are in src/rules.txt.
@@ -25,7 +26,8 @@ The rules that the game prints, for wet powder, reach and scoring, are in src/ru
 - A seat is `sharp`, `gentle` or a person's name, in any letter case. A name is 1 to 8 letters, A to Z, and is shown with only its first letter a capital. It can't be a friend's name, a color, Om or You, and the three players' names must differ, a computer's included. A bad seat exits with 2, and says why on standard error alone.
 - Computers see the moves made before theirs, and use no chance. A sharp one's taste goes with its color, whoever sits in the other seats, and a hint is what a sharp one would do in the asker's color.
 - A gentle computer throws on the first friend, alphabetically, on whom it may throw and whose walk, as it now stands, meets Uncle Om within the next three turns. Otherwise it waits.
-- Sharp computers and the hints save powder for later, but don't wait while a throw would score unless the posted walks have a later turn to score in for each throw in hand.
+- Until it has thrown once that morning, a sharp computer or a hint doesn't wait while a legal throw would mark the shirt on the walks as they stand. It makes the one of those throws that suits its taste best, or in a tie the first alphabetically. It may still prefer sweets or an invitation.
+- After that first throw, they save powder for later, but don't wait while a throw would score unless the posted walks have a later turn to score in for each throw in hand.
 
 **Asking**
 - Before each new move is asked for, the moves and embraces not yet told are told, and the board is shown, with who has been approached this turn. A refused move or a free command asks the same person again.

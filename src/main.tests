@@ -180,7 +180,7 @@ test "a plan's moves are told as they're made, with no board between them" with 
     ended = run_command("--morning 12", input: "throw hari, invite chitra hall\ndone\n")
     expect ended == run_command("--morning 12", input: "t h,i c to the hall\ndone\n")
     expect stops(ended.stdout) == "9:30 Your 10:00 Your"
-    expect ended.stdout.contains("\nFinal score: You 36, Meera 118, Kabir 110.\n")
+    expect ended.stdout.contains("\nFinal score: You 28, Meera 117, Kabir 111.\n")
 
     told = replies_in(ended.stdout)[1].cut_text("== 10:00").0.lines()
     expect told.filter_map(line => line.words().first()).filter(word => not word.ends_with(":"))

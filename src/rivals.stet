@@ -51,11 +51,20 @@ fn later_chances(game: Game) -> Int {
 }
 
 pub fn legal_moves(game: Game) -> List<Move> {
+  claim every move: Move { result.has(move) == game.allows(move) }
+
   var moves: List<Move> = [:wait]
-  for friend in Friend.all {
+  for at, friend in Friend.all {
+    invariant moves.has(:wait)
+    invariant every move: Move {
+      if game.allows(move) and move.friend() is some(listed) and Int(listed) < at {
+        moves.has(move)
+      }
+    }
+
     moves.push(:throw(friend))
     moves.push(:sweets(friend))
-    for place in game.scene().place_of(friend).neighbors() { moves.push(:invite(friend, place)) }
+    moves += game.scene().place_of(friend).neighbors().map(place => Move.invite(friend, place))
   }
 
   moves.filter(move => game.refusal(move) is none)
@@ -78,7 +87,16 @@ pub fn choose(game: Game) -> Move {
     }
   }
 
-  legal_moves(game).max_by(move => worth(game, move)) else panic("a player can always wait")
+  moves = legal_moves(game)
+  best = moves.max_by(move => worth(game, move)) else panic("a player can always wait")
+  if best is not :wait or game.left(game.turn, :powder) < Supply.powder.allowance { return best }
+
+  // The others may spoil every later chance, so the first throw isn't saved for one.
+  moves.filter(move => is_marking_throw(game, move)).max_by(move => worth(game, move)) else :wait
+}
+
+fn is_marking_throw(game: Game, move: Move) -> Bool {
+  move is :throw(friend) and game.would_mark(Throw { player: game.turn, friend, time: game.now })
 }
 
 fn worth(game: Game, move: Move) -> Int {

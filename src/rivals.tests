@@ -39,15 +39,15 @@ test "the computer doesn't sit out a morning whose chances come early" {
 }
 
 // Tries each throw in a real game, for the player whose turn it is.
-fn can_score(game: Game) -> Bool {
-  for friend in Friend.all {
+fn scoring_throws(game: Game) -> List<Move> {
+  Friend.all.map(friend => Move.throw(friend)).filter(move => {
     var tried = copy game
-    tried.play(:throw(friend)) catch _ { continue }
-    if tried.marks_until(noon).size > game.marks_until(noon).size { return true }
-  }
-
-  false
+    tried.play(move) catch _ { return false }
+    tried.marks_until(noon).size > game.marks_until(noon).size
+  })
 }
+
+fn can_score(game: Game) -> Bool { not scoring_throws(game).is_empty() }
 
 // Counts that player's later turns in which they can score, if everyone waits until then.
 fn later_turns_to_score(game: Game) -> Int {
@@ -70,6 +70,31 @@ test "the computer waits with powder that would score only if all of it can scor
     }
 
     game.play(move)
+  }
+}
+
+// Returns the first of the moves that no other is worth more than.
+fn best_liked(game: Game, moves: [Move]) -> Move? {
+  moves.sorted_by(move => -worth(game, move)).first()
+}
+
+// The choice among these moves that a sharp player should make.
+fn expected_choice(game: Game, moves: [Move]) -> Move? {
+  liked = best_liked(game, moves)
+  is_first = game.throws_until(noon).all(throw => throw.player != game.turn)
+  throws = scoring_throws(game)
+  if liked == :wait and is_first and not throws.is_empty() {
+    best_liked(game, throws)
+  } else {
+    liked
+  }
+}
+
+test "only a wait before the first throw gives way, and to the best throw that marks" (seed: Int) {
+  var rng = random.new(seed), game = samples.draw_game(edit rng, 0)
+  while not game.is_over() {
+    expect choose(game) == expected_choice(game, legal_moves(game))
+    game.play(if rng.below(2) == 0 { :wait } else { samples.draw_move(edit rng, game) })
   }
 }
 

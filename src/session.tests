@@ -245,7 +245,7 @@ test "a person who plays each hint leaves the shirt that a sharp computer would"
     last = session.respond(line)
   }
 
-  expect last.lines.has("Final score: You 36, Sam 118, Kabir 110.")
+  expect last.lines.has("Final score: You 28, Sam 117, Kabir 111.")
   var alone = Session(Seats(), Game(setup.morning(12)))
   _ = type_lines(edit alone, yours)
   expect Shirt.at(session.game, noon).marks == Shirt.at(alone.game, noon).marks

@@ -33,7 +33,7 @@ grep -q "won't work at 12:00" out
 } | "$PROGRAM" --morning 12 > out
 grep -q "won't work at 12:00" out
 test "$(grep -c '^== .*, turn ' out)" = 1
-grep -q '^Final score: You 36, Meera 118, Kabir 110.$' out
+grep -q '^Final score: You 28, Meera 117, Kabir 111.$' out
 
 # Whole matches with the longest names fit in 80 columns, and name a winner.
 for morning in $(seq 1 3 60) -9223372036854775808 9223372036854775805; do
