@@ -301,3 +301,56 @@ test "a sharp computer throws at its first chance, in place of a wait" with scen
     expect planned.contains("\nFinal score: You 28, Meera 117, Kabir 111.\n")
   })
 }
+
+// Lists each morning's last move, without its place.
+fn last_moves(printed: Str) -> List<Text> {
+  var mornings = printed.split_text("\nThe clock moves on to 12:00.").list()
+  _ = mornings.pop()
+  mornings.map(told => told.lines().last_items(1)[0].cut_text(" at ").0)
+}
+
+test "a sharp computer's last move wins, or else shares the win" with scenarios {
+  with_tool(() => {
+    won = run_command("--morning 841 --pink sharp").stdout
+    expect last_moves(won) == ["Kabir keeps Farid"]
+    expect won.contains("\nFinal score: Tara 58, Meera 56, Kabir 59.\n")
+
+    tied = run_command("--morning 971 --pink sharp").stdout
+    expect last_moves(tied) == ["Kabir keeps Bilal"]
+    expect tied.contains("\nFinal score: Tara 10, Meera 16, Kabir 16.\n")
+  })
+}
+
+test "in a match only the third morning's last move plays to win, by the totals" with scenarios {
+  with_tool(() => {
+    early = run_command("--morning 841 --pink sharp --match").stdout
+    expect last_moves(early)[0] == "Kabir waits."
+    expect early.contains("\nMatch after 1 of 3: Tara 88, Meera 84, Kabir 86.\n")
+
+    printed = run_command("--morning 228 --match --pink sharp").stdout
+    expect last_moves(printed)[2] == "Meera keeps Bilal"
+    expect lines_with(printed, ["Final", "Match", "match!"]).last_items(4) == [
+      "Match after 2 of 3: Tara 65, Meera 96, Kabir 57.",
+      "Final score: Tara 46, Meera 20, Kabir 43.",
+      "Match after 3 of 3: Tara 111, Meera 116, Kabir 100.",
+      "Meera wins the match!",
+    ]
+  })
+}
+
+test "a match's last hint is for the win of the match" with scenarios {
+  with_tool(() => {
+    // Sam plays each hint, and so makes the moves that Meera would.
+    process = start_command("--morning 228 --match --pink sharp --green sam")
+    for turn in 0..30 {
+      process.type_text(if turn is 10 | 20 { "\nhint\n" } else { "hint\n" })
+      expect becomes_true(1s, () => process.stdout().count("\nTry: ") == turn + 1)
+      printed = process.stdout()
+      process.type_text("{lines_with(printed, ["Try: "])[turn].trim_prefix("Try: ").cut('.').0}\n")
+    }
+
+    expect process.wait_for_exit(1s) == 0
+    expect lines_with(process.stdout(), ["3 of 3"])
+      == ["Match after 3 of 3: Tara 111, Sam 116, Kabir 100."]
+  })
+}

@@ -437,3 +437,22 @@ test "a plan is refused in its preview's words, and none of it is played or kept
     expect session.game.history == start.history and session.plans == [Plan {}; 3]
   }
 }
+
+test "the last hint keeps a sure win" {
+  var session = Session(Seats("priya", "sam", "jo"), Game(setup.morning(3914)))
+  turns = [
+    ["wait", "wait", "wait"],
+    ["throw esha", "wait", "wait"],
+    ["wait", "wait", "wait"],
+    ["sweets gita", "throw chitra", "throw farid"],
+    ["invite dev well", "invite gita park", "invite esha neem"],
+    ["invite gita hall", "throw asha", "throw dev"],
+    ["throw asha", "invite bilal park", "throw dev"],
+    ["throw asha", "throw bilal", "wait"],
+    ["wait", "wait", "wait"],
+  ]
+  for turn in turns { _ = type_lines(edit session, turn) }
+  _ = type_lines(edit session, ["wait", "wait"])
+  expect hinted(edit session) == "wait"
+  expect session.respond("wait").lines.has("Final score: Priya 44, Sam 53, Jo 58.")
+}
