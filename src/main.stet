@@ -49,7 +49,7 @@ fn play_once(seats: Seats, morning: Int) {
   var input = io.stdin()
   game = Game(setup.morning(morning))
   show(greeting(game, seats, "morning {morning}"))
-  _ = play_morning(edit input, seats, game)
+  _ = play_morning(edit input, seats, game, contest: none)
 }
 
 fn play_match(seats: Seats, opening: Opening) {
@@ -58,7 +58,7 @@ fn play_match(seats: Seats, opening: Opening) {
   loop {
     game = contest.next_game()
     show(announcer.heading(contest, game, seats))
-    finished = play_morning(edit input, seats, game) else return
+    finished = play_morning(edit input, seats, game, copy contest) else return
     contest.record(finished)
     show(announcer.standings(contest, seats))
     if contest.is_over() { return }
@@ -69,10 +69,10 @@ fn play_match(seats: Seats, opening: Opening) {
 }
 
 // Returns the game at noon, or none if it was stopped before that.
-fn play_morning(edit input: io.Reader, seats: Seats, game: Game) -> Game? {
+fn play_morning(edit input: io.Reader, seats: Seats, game: Game, contest: Match?) -> Game? {
   claim if succeeds and result is some(ended) { ended.is_over() and ended.first == game.first }
 
-  var session = Session(seats, game), reply = session.begin()
+  var session = Session(seats, game, contest), reply = session.begin()
   show(reply.lines)
   while not reply.is_last {
     reply = session.respond(next_line(edit input))

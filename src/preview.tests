@@ -110,7 +110,7 @@ test "the ending prints each previewed chain, whatever is thrown afterward" (
 ) {
   var game = Game(setup.morning(morning))
   play_freely(edit game, opening)
-  move = rivals.choose(game)
+  move = rivals.choose(game, none)
   previewed = printed_chains(report(game, Seats(), [move]))
   game.play(move)
   coming = printed_chains(report(game, Seats(), []))

@@ -1,6 +1,7 @@
 // How the computer plays. It traces each move that it could make through the posted walks, and
 // knows nothing that you don't.
 import ./game { Game, Move, Supply, is_in_sight }
+import ./matches { Match }
 import ./people { Friend, Player }
 import ./powder { Throw }
 import ./shirt { Shirt }
@@ -75,8 +76,10 @@ spec fn has_thrown(game: Game) -> Bool {
 }
 
 // Picks a move for the player whose turn it is. Waiting is listed first, so it wins a tie.
-pub fn choose(game: Game) -> Move {
+// If this morning is part of a match, `contest` has the earlier ones.
+pub fn choose(game: Game, contest: Match?) -> Move {
   require not game.is_over()
+  require if contest is some(earlier) { Int(game.first) == earlier.finished.size }
   claim game.refusal(result) is none
 
   // It never waits with all its powder while a throw would mark the shirt.
@@ -84,6 +87,18 @@ pub fn choose(game: Game) -> Move {
     every friend: Friend {
       throw = Throw { player: game.turn, friend, time: game.now }
       if game.allows(:throw(friend)) { game.trail_until(throw, noon).marks.is_empty() }
+    }
+  }
+
+  // On the very last move it wins alone if any move does, and shares the win if any move does that.
+  claim if game.history.size == 29 and (contest is none or contest?.finished.size == 2) {
+    every move: Move {
+      if game.allows(move) {
+        offered = winners_after(game, contest, move)
+        chosen = winners_after(game, contest, result)
+        (if offered == [game.turn] { chosen == [game.turn] })
+          and if offered.has(game.turn) { chosen.has(game.turn) }
+      }
     }
   }
 
@@ -99,8 +114,24 @@ fn is_marking_throw(game: Game, move: Move) -> Bool {
   move is :throw(friend) and game.would_mark(Throw { player: game.turn, friend, time: game.now })
 }
 
-fn worth(game: Game, move: Move) -> Int {
+// Lists who wins the morning, or the match if there is one, when this is its very last move.
+fn winners_after(game: Game, contest: Match?, move: Move) -> List<Player> {
+  proved require if contest is some(earlier) { Int(game.first) == earlier.finished.size }
+  proved require game.history.size == 3 * noon - 1
+
+  ended = after_move(game, move)
+  var whole = contest else return Shirt.at(ended, noon).winners()
+  whole.record(ended)
+  whole.winners()
+}
+
+fn after_move(game: Game, move: Move) -> Game {
   var after = copy game
   after.play(move) catch _ { panic("only legal moves are weighed") }
+  after
+}
+
+fn worth(game: Game, move: Move) -> Int {
+  after = after_move(game, move)
   outlook(after, game.turn) - if move.supply() is some(supply) { price(game, supply) } else { 0 }
 }

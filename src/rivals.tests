@@ -6,20 +6,20 @@ test "a rival finds the longest chain" {
   var game = relay_after([])
   wait_until(edit game, 1)
   game.play(:wait)
-  expect choose(game) == :throw(:asha)
+  expect choose(game, none) == :throw(:asha)
 }
 
 test "a rival covers your color" {
   var game = relay_after([:throw(:asha)])
   wait_until(edit game, 3)
   game.play(:wait)
-  game.play(choose(game))
+  game.play(choose(game, none))
   expect Shirt.at(game, noon).layers(:chitra).map(mark => mark.throw.player) == [:pink, :green]
 }
 
 test "Kabir changes a walk to spoil your chain" {
   var game = relay_after([:throw(:asha), :wait, :wait, :throw(:asha), :wait])
-  move = choose(game)
+  move = choose(game, none)
   game.play(move)
   expect move is :sweets(_) | :invite(_, _) and Shirt.at(game, noon).score(:pink) == 0
 }
@@ -28,13 +28,13 @@ test "a rival spends nothing on a move that gains nothing" {
   var game = relay_after([])
   wait_until(edit game, 9)
   game.play(:wait)
-  expect choose(game) == :wait
+  expect choose(game, none) == :wait
 }
 
 test "the computer doesn't sit out a morning whose chances come early" {
   // He has embraces until 11:45, but the last are with friends whom no late throw can reach.
   var game = Game(setup.morning(706))
-  while not game.is_over() { game.play(choose(game)) }
+  while not game.is_over() { game.play(choose(game, none)) }
   expect not game.marks_until(noon).is_empty()
 }
 
@@ -64,7 +64,7 @@ test "the computer waits with powder that would score only if all of it can scor
 ) {
   var rng = random.new(seed), game = samples.draw_game(edit rng, rng.below(noon))
   while not game.is_over() {
-    move = choose(game)
+    move = choose(game, none)
     if move is :wait and can_score(game) {
       expect later_turns_to_score(game) >= game.left(game.turn, :powder)
     }
@@ -93,14 +93,14 @@ fn expected_choice(game: Game, moves: [Move]) -> Move? {
 test "only a wait before the first throw gives way, and to the best throw that marks" (seed: Int) {
   var rng = random.new(seed), game = samples.draw_game(edit rng, 0)
   while not game.is_over() {
-    expect choose(game) == expected_choice(game, legal_moves(game))
+    expect choose(game, none) == expected_choice(game, legal_moves(game))
     game.play(if rng.below(2) == 0 { :wait } else { samples.draw_move(edit rng, game) })
   }
 }
 
 test "the computer can play every seat to the end" {
   var game = Game(setup.morning(each(1..=5)))
-  while not game.is_over() { game.play(choose(game)) }
+  while not game.is_over() { game.play(choose(game, none)) }
   expect game.history.size == 30 and not game.marks_until(noon).is_empty()
 }
 

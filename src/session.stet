@@ -4,6 +4,7 @@ import ./commands
 import ./ending
 import ./game { Game, Move, Played, Supply }
 import ./gentle
+import ./matches { Match }
 import ./people { Player, uncle }
 import ./powder { Throw }
 import ./preview { Snag }
@@ -49,10 +50,11 @@ fn Plan.has_lost_marks(self, game: Game) -> Bool {
   not ahead.would_mark(throw)
 }
 
-// Plans are kept out of the game, which is all that the board, previews, hints and computers see.
+// Plans are kept out of the game, so that the board, previews, hints and computers can't see them.
 pub type Session {
   seats: Seats,
   pub readonly game: Game,
+  contest: Match?,                  // The match so far, if this morning is part of one.
   plans: [Plan; 3] = [Plan {}; 3],  // Each player's latest. To be done is to plan only waits.
 }
   // Only people have plans.
@@ -60,7 +62,9 @@ pub type Session {
     @seats.is_person(player) or @plans[Int(player)].moves.is_empty()
   }
 
-pub fn Session.new(take seats: Seats, take game: Game) -> Session { Session { seats, game } }
+pub fn Session.new(take seats: Seats, take game: Game, take contest: Match? = none) -> Session {
+  Session { seats, game, contest }
+}
 
 pub fn greeting(game: Game, seats: Seats, title: Str) -> List<Text> {
   bet = "It's Holi, and {uncle} has bet that he can stroll from the Gate to the Ghat by noon with "
@@ -167,7 +171,7 @@ pub fn Session.respond(edit self, line: Str) -> Reply {
     :look => @asking(board.overview(@game, @seats))
     :shirt => @asking(ending.shirt_report(@game, @seats, @game.now))
     :help => @asking(help(@game, @seats))
-    :hint => @asking(hint(@game, @seats))
+    :hint => @asking(hint(@game, @seats, @contest))
     :quit => Reply { lines: ["You slip away before noon. Happy Holi!"], is_last: true }
   }
 }
@@ -188,8 +192,8 @@ fn help(game: Game, seats: Seats) -> List<Text> {
 }
 
 // Suggests the move that a sharp computer would make for the player whose turn it is.
-fn hint(game: Game, seats: Seats) -> List<Text> {
-  move = rivals.choose(game)
+fn hint(game: Game, seats: Seats, contest: Match?) -> List<Text> {
+  move = rivals.choose(game, contest)
   if move is :wait {
     can_spend_later =
       game.now + 1 < noon and Supply.all.any(supply => game.left(game.turn, supply) > 0)
@@ -268,7 +272,7 @@ fn Session.play_unasked(edit self, move: Move) {
 // Returns none if the player whose turn it is has to be asked.
 fn Session.unasked_move(self) -> Move? {
   match @seats.of(@game.turn) {
-    :sharp => rivals.choose(@game)
+    :sharp => rivals.choose(@game, @contest)
     :gentle => gentle.choose(@game)
     :you | :person(_) => {
       plan = @plans[Int(@game.turn)]

@@ -75,7 +75,7 @@ test "every line of a game fits in 80 columns" {
   var session = Session(seats, Game(setup.morning(morning)))
   var lines = greeting(session.game, seats, "morning {morning}") + session.begin().lines
   while not session.game.is_over() {
-    move = commands.spelling(rivals.choose(session.game))
+    move = commands.spelling(rivals.choose(session.game, none))
     for line in ["meetings", "hint", "preview", "shirt", move] {
       lines += session.respond(line).lines
     }
@@ -121,7 +121,7 @@ test "each reply tells the moves and embraces not yet told, and what comes next"
   var done = Set<Player>()
   while not game.is_over() {
     move = match seats.of(game.turn) {
-      :sharp => rivals.choose(game)
+      :sharp => rivals.choose(game, none)
       :gentle => gentle.choose(game)
       :you | :person(_) if done.has(game.turn) => :wait
       :you | :person(_) => {
@@ -173,7 +173,7 @@ test "the help shows how to play a plan" {
 
 test "a hint is for the player whose turn it is" {
   game = relay_after([:wait, :wait, :wait, :wait])
-  lines = hint(game, Seats(green: "sam"))
+  lines = hint(game, Seats(green: "sam"), none)
   expect lines[0] == "Try: throw asha" and lines.has("Score at noon: You 0, Sam 9 (+9), Kabir 0.")
 }
 
