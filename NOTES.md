@@ -18,6 +18,7 @@ None.
 12. The game shows nobody my planned move before its turn.
 13. A plan never spends powder on a throw that has already lost all its marks.
 14. A sharp computer or a hint never waits with all its powder while a throw would mark the shirt.
+15. On the game's very last move, a sharp computer or a hint wins if any legal move does.
 
 ## Other rules
 The rules that the game prints, for wet powder, reach and scoring, are in src/rules.txt.
@@ -28,6 +29,7 @@ The rules that the game prints, for wet powder, reach and scoring, are in src/ru
 - A gentle computer throws on the first friend, alphabetically, on whom it may throw and whose walk, as it now stands, meets Uncle Om within the next three turns. Otherwise it waits.
 - Until it has thrown once that morning, a sharp computer or a hint doesn't wait while a legal throw would mark the shirt on the walks as they stand. It makes the one of those throws that suits its taste best, or in a tie the first alphabetically. It may still prefer sweets or an invitation.
 - After that first throw, they save powder for later, but don't wait while a throw would score unless the posted walks have a later turn to score in for each throw in hand.
+- On the game's very last move, they choose as usual, but among the legal moves that win alone, or else those that share the win, or else them all. A white shirt isn't a shared win. In a match that's only the last move of the third morning, and the win is by the totals, though the hint's preview shows that morning's scores.
 
 **Asking**
 - Before each new move is asked for, the moves and embraces not yet told are told, and the board is shown, with who has been approached this turn. A refused move or a free command asks the same person again.

@@ -34,7 +34,7 @@ Your plan stops just before a move that has become illegal, or a throw that mark
 
 **Seats.** `--pink WHO`, `--green WHO` and `--blue WHO` say who plays each color. WHO is a person's name of 1 to 8 letters, or a computer: `sharp` plans chains and spoils them, and `gentle` only throws on a friend who is about to meet Uncle Om. The computers are Tara in pink, Meera in green and Kabir in blue. By default pink is You, and the others are sharp. Each person is asked by name, and `preview` and `hint` serve whoever is asked. `quit` stops the game for everyone.
 
-**Sharp computers and hints.** A hint is what a sharp computer would do in your place. Until it has thrown once that morning, it doesn't wait while a throw would mark the shirt on the walks as they stand. Nobody can know what the others will do, so a player can still score nothing, or end with powder left.
+**Sharp computers and hints.** A hint is what a sharp computer would do in your place. Until it has thrown once that morning, it doesn't wait while a throw would mark the shirt on the walks as they stand. Nobody can know what the others will do, so a player can still score nothing, or end with powder left. But the game's very last move is certain, and there it wins if any move does, or else shares the win if it can. In a match that's the last move of the third morning, and the win is the match's.
 
 **A match.** `--match` plays three mornings in a row, so that each player goes first once. The highest total wins.
 
@@ -57,7 +57,7 @@ These hold of the game's state, for every morning, whoever plays it and in which
 - A move is accepted exactly when the rules allow it, and a refused move changes nothing. No player spends more than their supplies, and the computers choose only legal moves.
 - The players each move once a turn, for ten turns, going round pink, green, blue from whoever is first that morning.
 - A gentle computer picks the first friend, alphabetically, whom it may throw on and who meets Uncle Om within three turns. If there's none, it waits. That a `gentle` seat gets this computer is only tested.
-- A sharp computer never waits with all its powder while a legal throw would mark the shirt. That a `sharp` seat and a hint get this computer's move is only tested.
+- A sharp computer never waits with all its powder while a legal throw would mark the shirt. On the game's very last move, it ends with more points than both the others if any legal move does, or else level with the leader, above 0, if any does. In a match those points are the totals. That a `sharp` seat and a hint get this computer's move, and give it the right match, is only tested.
 - No move changes where anyone has been, or which marks have landed, and no mark comes off as time passes.
 - No player approaches a friend within one street of Uncle Om, and no move changes his walk.
 
@@ -94,5 +94,5 @@ These hold of the game's state, for every morning, whoever plays it and in which
 - **The rest of the printed text.** The `shirt` command, the ending, each turn's story, the map, the walks, the standings, the meetings and a hint's reason to wait are compared with the state of drawn games. The excuses, verdicts, other hints, line widths and terminal colors have examples.
 - **How many streets apart two places are.** The proofs use the same distances as the game. A test compares each pair with the drawn map.
 - **Reading commands and seats,** and that Uncle Om walks from the Gate to the Ghat.
-- **How the sharp computers and the hints choose.** On drawn games, they weigh every legal move, make the throw that they like best when they may not wait, and wait in place of a scoring throw only if all their powder could score later. The rest of their skill has only examples.
+- **How the sharp computers and the hints choose.** On drawn games, they weigh every legal move, make the throw that they like best when they may not wait, and wait in place of a scoring throw only if all their powder could score later. Each very last move is compared with the winners that every legal move would give, in single mornings and in close matches. The rest of their skill has only examples.
 - **That the program doesn't crash or hang.** The proofs cover only calls that return.

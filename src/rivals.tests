@@ -1,6 +1,7 @@
 import random
 import ./samples { relay_after, wait_until }
 import ./setup
+import ./timetable { Timetable }
 
 test "a rival finds the longest chain" {
   var game = relay_after([])
@@ -92,10 +93,115 @@ fn expected_choice(game: Game, moves: [Move]) -> Move? {
 
 test "only a wait before the first throw gives way, and to the best throw that marks" (seed: Int) {
   var rng = random.new(seed), game = samples.draw_game(edit rng, 0)
-  while not game.is_over() {
+  while game.history.size < 29 {
     expect choose(game, none) == expected_choice(game, legal_moves(game))
     game.play(if rng.below(2) == 0 { :wait } else { samples.draw_move(edit rng, game) })
   }
+
+  _ = check_last_move(game, none)
+}
+
+// Ranks the end that the very last move gives its player: 2 for a win, 1 for a shared one, or 0.
+fn outcome(game: Game, contest: Match?, move: Move) -> Int {
+  var ended = copy game
+  ended.play(move)
+  var winners = Shirt.at(ended, noon).winners()
+  if contest is some(earlier) {
+    var whole = copy earlier
+    whole.record(ended)
+    winners = whole.winners()
+  }
+
+  if winners == [game.turn] { 2 } else if winners.has(game.turn) { 1 } else { 0 }
+}
+
+// Checks the choice of a game's very last move, and says whether playing to win changed it.
+fn check_last_move(game: Game, contest: Match?) -> Bool {
+  moves = legal_moves(game)
+  best = moves.map(move => outcome(game, contest, move)).max()
+  wanted = expected_choice(game, moves.filter(move => outcome(game, contest, move) == best))
+  expect choose(game, contest) == wanted
+  wanted != expected_choice(game, moves)
+}
+
+test "a white shirt isn't a shared win" {
+  var could_whiten = 0
+
+  // On these mornings, a friend who is out of sight at 11:45 meets the uncle at noon.
+  for morning in [841, 971] {
+    // Blue wastes its powder, and then green throws at 11:30.
+    var start = Game(setup.morning(morning))
+    while start.history.size < 25 {
+      misses =
+        legal_moves(start).filter(move => move is :throw(_) and not is_marking_throw(start, move))
+      start.play(if start.turn is :blue { misses.first() else :wait } else { :wait })
+    }
+
+    for friend in Friend.all {
+      var game = copy start
+      game.play(:throw(friend)) catch _ { continue }
+      while game.history.size < 29 { game.play(:wait) }
+      if can_score(game) { continue }
+
+      // Blue is indifferent to green's points, and so would only take them away in order to win.
+      expect choose(game, none) == :wait
+      could_whiten += shirt_changing_moves(game)
+        .count(move => shirt_after(game, move).marks.is_empty())
+    }
+  }
+
+  expect could_whiten > 0
+}
+
+fn shirt_changing_moves(game: Game) -> List<Move> {
+  marks = Shirt.at(game, noon).marks
+  legal_moves(game).filter(move => shirt_after(game, move).marks != marks)
+}
+
+// Draws walks and all but the last move, where changing a walk can still change the shirt.
+fn draw_late_game(edit rng: random.Rng) -> (Timetable, List<Move>) {
+  loop {
+    timetable = setup.morning(rng.below(9999))
+    var game = Game(timetable)
+    wait_until(edit game, 5)
+    while game.history.size < 29 { game.play(samples.draw_move(edit rng, game)) }
+    if shirt_changing_moves(game).any(move => move is not :throw(_)) {
+      return (timetable, game.history.map(played => played.move))
+    }
+  }
+}
+
+// Plays the same drawn moves on three mornings, so that each player makes each of them once, and
+// only the mornings' last moves can part the totals. Says whether playing to win changed the third.
+fn check_close_match(seed: Int) -> Bool {
+  var rng = random.new(seed), contest = Match(1)
+  (timetable, moves) = draw_late_game(edit rng)
+  loop {
+    var game = Game(timetable, Player.all[contest.finished.size])
+    for move in moves { game.play(move) }
+    if contest.finished.size == 2 {
+      _ = check_last_move(game, none)
+      return check_last_move(game, contest)
+    }
+
+    expect choose(game, copy contest) == expected_choice(game, legal_moves(game))
+    endings = shirt_changing_moves(game) + [:wait]
+    game.play(endings[rng.below(endings.size)])
+    contest.record(game)
+  }
+}
+
+test "a match's very last move is the usual choice among those that end it best" (seed: Int) {
+  _ = check_close_match(seed)
+}
+
+test "playing to win changes the last move of some of the drawn matches" {
+  var changed = 0
+  for seed in 0..100 {
+    if check_close_match(seed) { changed += 1 }
+  }
+
+  expect changed >= 3  // Even in a close match, the favorite move is usually a winning one.
 }
 
 test "the computer can play every seat to the end" {

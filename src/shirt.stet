@@ -1,4 +1,6 @@
 // How the marks lie on the shirt, and what they score.
+part covering
+
 import ./game { Game, is_older }
 import ./people { Friend, Player }
 import ./powder { Mark, carrier, last_link }

@@ -1,0 +1,39 @@
+// Proves that a player's first marks can't cost them a win.
+part of shirt
+
+// The player had no mark before, and the only change is that they now have some.
+pub spec fn adds_first_marks(before: Shirt, after: Shirt, player: Player) -> Bool {
+  before.first == after.first
+    and (every mark in before.marks { after.marks.has(mark) and mark.throw.player != player })
+    and every mark in after.marks { before.marks.has(mark) or mark.throw.player == player }
+}
+
+pub proof fn first_marks_only_help(before: Shirt, after: Shirt, player: Player, other: Player) {
+  require adds_first_marks(before, after, player)
+  claim if other == player {
+    total_earned(before, other) <= total_earned(after, other)
+  } else {
+    total_earned(after, other) <= total_earned(before, other)
+  }
+
+  had = before.marks.filter(mark => mark.throw.player == other)
+  has = after.marks.filter(mark => mark.throw.player == other)
+  if other == player {
+    prove had.is_empty()
+  } else {
+    prove after.marks.all_distinct(mark => mark)
+    sum_le(has, mark => earned(after, mark), mark => earned(before, mark))
+    fewer_marks_earn_less(before, has, had)
+  }
+}
+
+proof fn fewer_marks_earn_less(shirt: Shirt, few: [Mark], many: [Mark]) {
+  require few.all_distinct(mark => mark), every mark in few { many.has(mark) }
+  claim few.sum(mark => earned(shirt, mark)) <= many.sum(mark => earned(shirt, mark))
+  decreases few.size
+
+  if few.last() is some(last) and many.find(last) is some(at) {
+    sum_without(many, at, mark => earned(shirt, mark))
+    fewer_marks_earn_less(shirt, few[..few.size - 1], many.without(at))
+  }
+}
