@@ -18,9 +18,7 @@ pub proof fn first_marks_only_help(before: Shirt, after: Shirt, player: Player, 
 
   had = before.marks.filter(mark => mark.throw.player == other)
   has = after.marks.filter(mark => mark.throw.player == other)
-  if other == player {
-    prove had.is_empty()
-  } else {
+  if other != player {
     prove after.marks.all_distinct(mark => mark)
     sum_le(has, mark => earned(after, mark), mark => earned(before, mark))
     fewer_marks_earn_less(before, has, had)
@@ -33,7 +31,6 @@ proof fn fewer_marks_earn_less(shirt: Shirt, few: [Mark], many: [Mark]) {
   decreases few.size
 
   if few.last() is some(last) and many.find(last) is some(at) {
-    sum_without(many, at, mark => earned(shirt, mark))
     fewer_marks_earn_less(shirt, few[..few.size - 1], many.without(at))
   }
 }

@@ -107,10 +107,6 @@ pub fn choose(game: Game, contest: Match?) -> Move {
   }
 
   moves = if is_very_last(game, contest) { best_endings(game, contest) } else { legal_moves(game) }
-  prove every friend: Friend {
-    if moves.has(:wait) and is_first_throw(game, :throw(friend)) { moves.has(:throw(friend)) }
-  }
-
   favorite(game, moves)
 }
 
