@@ -57,7 +57,7 @@ These hold of the game's state, for every morning, whoever plays it and in which
 - A move is accepted exactly when the rules allow it, and a refused move changes nothing. No player spends more than their supplies, and the computers choose only legal moves.
 - The players each move once a turn, for ten turns, going round pink, green, blue from whoever is first that morning.
 - A gentle computer picks the first friend, alphabetically, whom it may throw on and who meets Uncle Om within three turns. If there's none, it waits. That a `gentle` seat gets this computer is only tested.
-- A sharp computer never waits with all its powder while a legal throw would mark the shirt. On the game's very last move, it ends with more points than both the others if any legal move does, or else level with the leader, above 0, if any does. In a match those points are the totals. That a `sharp` seat and a hint get this computer's move, and give it the right match, is only tested.
+- A sharp computer never waits with all its powder while a legal throw would mark the shirt. On the game's very last move, it ends with more points than both the others if any legal move does, or else level with the leader, above 0, if any does. In a match those points are the totals. Working out each move's final points is only tested, as is that a `sharp` seat and a hint get this computer's move, for the right match.
 - No move changes where anyone has been, or which marks have landed, and no mark comes off as time passes.
 - No player approaches a friend within one street of Uncle Om, and no move changes his walk.
 
@@ -65,7 +65,7 @@ These hold of the game's state, for every morning, whoever plays it and in which
 - Typing a legal move makes that move, for the person whose turn it is.
 - An accepted plan's first move is made at once. The rest are made in that person's next turns, one in each, without asking. That the right plans are accepted is only tested.
 - A plan stops early only when its next move is illegal at its turn, or is a throw that's found to have lost all its marks. Then the rest of it is dropped, and that person is asked.
-- A throw that was planned for a later turn is never made if it's found to have lost all its marks. Finding that is only tested.
+- The step that makes a plan's later moves never makes a throw that's found to have lost all its marks. Finding those throws is only tested, as is that every later move goes through that step.
 - `done` makes that person wait for the rest of the morning, and they aren't asked again in it.
 - No move is made for a person unless they typed it, planned it or are done.
 - Any other line leaves the game and the plans as they were, and no line but `quit` ends a morning early.
