@@ -338,7 +338,8 @@ test "in a match only the third morning's last move plays to win, by the totals"
   })
 }
 
-test "a match's last hint is for the win of the match" with scenarios {
+test "a match's last hint is for the win of the match, and previews that morning's scores"
+    with scenarios {
   with_tool(() => {
     // Sam plays each hint, and so makes the moves that Meera would.
     process = start_command("--morning 228 --match --pink sharp --green sam")
@@ -352,5 +353,102 @@ test "a match's last hint is for the win of the match" with scenarios {
     expect process.wait_for_exit(1s) == 0
     expect lines_with(process.stdout(), ["3 of 3"])
       == ["Match after 3 of 3: Tara 111, Sam 116, Kabir 100."]
+
+    last_hint =
+      replies_in(process.stdout()).last_where(reply => reply.starts_with("Try: "))?.lines()
+    expect last_hint?.first() == "Try: sweets bilal"
+    expect last_hint?.last() == "Score at noon: Tara 46 (-27), Sam 20 (-14), Kabir 43 (-26)."
+  })
+}
+
+test "a command can be cut short, and an h is help and an s is sweets" with scenarios {
+  with_tool(() => {
+    printed = run_command("--morning 12", input: "h\nhi\nsh\nm\nl\ns a\n").stdout
+    in_full = "help\nhint\nshirt\nmeetings\nlook\nsweets asha\n"
+    expect printed == run_command("--morning 12", input: in_full).stdout
+    expect stops(printed) == "9:30 Your Your Your Your Your 9:30 Your 9:45 Your"
+
+    replies = replies_in(printed)
+    expect replies[1].starts_with("THE RULES\n")
+    expect replies[2].starts_with("Try: throw gita\n")
+    expect replies[3].starts_with("The shirt is spotless.\n")
+    expect replies[4].starts_with("   9:45  [Park: Asha, Hari]")
+    expect replies[5].starts_with("== 9:30, turn 1 of 10 =")
+    expect replies[6].starts_with("\nYou keep Asha at the Fort with sweets.\n")
+  })
+}
+
+test "a plan with a mistyped move is refused in that move's words" with scenarios {
+  with_tool(() => {
+    for move, why in Map.of_pairs([
+      ("wait 3", "That command takes no other words."),
+      ("throw green on asha", "Name one friend, as in: throw asha"),
+      ("invite chitra", "Name a friend and a place, as in: invite asha well"),
+      ("sweets om", "Uncle Om lets no player near him. Your color has to go through his friends."),
+    ]) {
+      replies = replies_in(run_command("--morning 12", input: "throw hari, {move}\nlook\n").stdout)
+      expect replies[1] == why
+      expect stops(replies[2]) == "9:30" and replies[2].count("powder 3") == 3
+    }
+  })
+}
+
+test "a computer can take a planned throw's marks away" with scenarios {
+  with_tool(() => {
+    typed = "throw asha, throw bilal, throw chitra\ndone\n"
+    printed = run_command("--morning 1", input: typed).stdout
+    expect first_turn(printed)[2] == "Kabir keeps Esha"
+    expect stops(printed) == "9:30 Your 9:45 Your"
+    expect printed.contains("\nFinal score: You 18, Meera 67, Kabir 65.\n")
+
+    reply = replies_in(printed)[1]
+    expect lines_with(reply, ["You (pink)"])[0].contains("powder 2")
+    expect reply.lines().last()
+      == `"throw bilal" would no longer mark the shirt. Your plan stops here.`
+  })
+}
+
+// Lists the friend who left each printed mark, which is the one just before the shirt in its chain.
+fn markers_in(printed: Str) -> List<Text> {
+  steps = printed.split_text("> ").map(step => step.cut(' ').0)
+  var markers = List<Text>()
+  for at, step in steps {
+    if step == "shirt" { markers.push(steps[at - 1]) }
+  }
+
+  markers
+}
+
+test "a planned throw is made even if all its marks are now different ones" with scenarios {
+  with_tool(() => {
+    typed = "preview wait, throw bilal\nwait, throw bilal\ninvite bilal pond\n{all_done}"
+    printed = run_command("--morning 4 --pink priya --green sam --blue jo", input: typed).stdout
+    expect stops(printed) == "9:30 Priya Priya 9:30 Sam 9:30 Jo 9:45 Sam 10:00 Priya"
+    expect not printed.contains("stops here")
+
+    previewed = replies_in(printed)[1]
+    expect markers_in(previewed) == ["Bilal", "Asha", "Hari"]
+    expect previewed.ends_with("\nScore at noon: Priya 25 (+25), Sam 0, Jo 0.")
+
+    ending = printed.cut_text("== Noon").1 else panic("the morning ends")
+    expect markers_in(ending) == ["Farid"] and ending.contains("\nOn the chest:\n")
+    expect ending.contains("\nFinal score: Priya 7, Sam 0, Jo 0.\n")
+  })
+}
+
+test "a match can be shared, by a very last move that would otherwise lose it" with scenarios {
+  with_tool(() => {
+    printed = run_command("--morning 230 --match --pink sharp").stdout
+    expect last_moves(printed)[2] == "Meera keeps Farid"
+    expect printed.lines().last_items(2)
+      == ["Match after 3 of 3: Tara 108, Meera 108, Kabir 99.", "Tara and Meera share the match!"]
+  })
+}
+
+test "a sharp computer that prefers sweets may never throw" with scenarios {
+  with_tool(() => {
+    printed = run_command("--morning 722 --pink sharp").stdout
+    expect printed.contains("\nKabir keeps Dev") and not printed.contains("Kabir throws")
+    expect printed.contains("\nFinal score: Tara 29, Meera 15, Kabir 0.\n")
   })
 }

@@ -1,7 +1,7 @@
 import random
 import ./samples { relay_after, wait_until }
 import ./setup
-import ./timetable { Timetable }
+import ./timetable { Timetable, clock }
 
 test "a rival finds the longest chain" {
   var game = relay_after([])
@@ -101,6 +101,13 @@ test "only a wait before the first throw gives way, and to the best throw that m
   _ = check_last_move(game, none)
 }
 
+test "a sharp computer may prefer sweets to a first throw that would mark" {
+  var game = Game(setup.morning(722))
+  while clock(game.now) != "10:15" or game.turn != :blue { game.play(choose(game, none)) }
+  expect game.left(:blue, :powder) == 3 and scoring_throws(game).has(:throw(:esha))
+  expect choose(game, none) == :sweets(:dev)
+}
+
 // Ranks the end that the very last move gives its player: 2 for a win, 1 for a shared one, or 0.
 fn outcome(game: Game, contest: Match?, move: Move) -> Int {
   var ended = copy game
@@ -122,6 +129,23 @@ fn check_last_move(game: Game, contest: Match?) -> Bool {
   wanted = expected_choice(game, moves.filter(move => outcome(game, contest, move) == best))
   expect choose(game, contest) == wanted
   wanted != expected_choice(game, moves)
+}
+
+test "a match's very last move shares the win where waiting would lose by a point" {
+  var contest = Match(230), game = contest.next_game()
+  while contest.finished.size < 2 or game.history.size < 29 {
+    game.play(choose(game, copy contest))
+    if game.is_over() {
+      contest.record(game)
+      game = contest.next_game()
+    }
+  }
+
+  expect game.turn == :green and choose(game, copy contest) == :sweets(:farid)
+  expect outcome(game, copy contest, :sweets(:farid)) == 1
+  game.play(:wait)
+  contest.record(game)
+  expect contest.winners() == [:pink] and contest.total(:pink) == contest.total(:green) + 1
 }
 
 test "a white shirt isn't a shared win" {
