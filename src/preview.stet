@@ -1,48 +1,19 @@
-// Shows what a plan would lead to. It plays the plan on a copy of the real game, by the real rules.
-import ./commands
+// Shows what some moves would lead to, when they're played on a copy of the game by the real rules.
 import ./game { Game, Move }
 import ./people { Friend }
+import ./plans
 import ./powder { Mark, carrier }
-import ./prose { labeled_items, paragraph }
+import ./prose { labeled_items }
 import ./seats { Seats }
 import ./shirt { Shirt, top_bonus }
 import ./story
-import ./timetable { Time, clock, noon }
-
-// A plan's move that can't be made at its time.
-pub data Snag { move: Move, time: Time, excuse: Text }
-
-pub fn Snag.message(self) -> Text {
-  "\"{commands.spelling(@move)}\" won't work at {clock(@time)}. {@excuse}"
-}
-
-// Plays the plan while everyone else waits. At its first illegal move, this stops there and fails.
-// The plan is for the player whose turn it is, with a move for this turn and each of the next.
-pub fn play_ahead(edit game: Game, plan: [Move]) {
-  player = game.turn
-  for move in plan {
-    game.play(move) catch refusal {
-      fail Snag { move, time: game.now, excuse: story.excuse(game, refusal) }
-    }
-
-    while game.turn != player and not game.is_over() {
-      game.play(:wait) catch _ { panic("a rival can always wait") }
-    }
-  }
-}
-
-// Returns the game after the whole plan, if everyone else waits.
-pub fn rehearse(game: Game, plan: [Move]) -> Game {
-  var planned = copy game
-  play_ahead(edit planned, plan)
-  planned
-}
+import ./timetable { clock, noon }
 
 // With no moves, this lists the coming marks.
-pub fn report(game: Game, seats: Seats, plan: [Move]) -> List<Text> {
-  if plan.is_empty() { return coming_marks(game, seats) }
+pub fn report(game: Game, seats: Seats, moves: [Move]) -> List<Text> {
+  if moves.is_empty() { return coming_marks(game, seats) }
 
-  planned = rehearse(game, plan) catch snag { return paragraph(snag.message()) }
+  planned = plans.rehearse(game, moves) catch snag { return story.refused(snag) }
   var lines: List<Text> = ["Preview, if nobody makes any other move:"]
   for played in planned.history[game.history.size..].filter(played => played.player == game.turn) {
     lines.push("  {clock(played.time).pad_start(5)}  {story.deed(planned, seats, played)}")
@@ -74,7 +45,7 @@ fn changed_walks(game: Game, planned: Game) -> List<Text> {
   })
 }
 
-// Says whom each of the plan's throws would color, whether or not that leads to the shirt.
+// Says whom each of the new throws would color, whether or not that leads to the shirt.
 fn new_trails(game: Game, planned: Game) -> List<Text> {
   earlier = game.throws_until(noon).size
   planned.throws_until(noon)[earlier..].flat_map(throw => {

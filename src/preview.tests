@@ -1,4 +1,5 @@
 import random
+import ./commands
 import ./ending
 import ./expected
 import ./people { Player }
@@ -319,7 +320,8 @@ test "a plan is refused just where playing it is" (seed: Int) {
   seats = samples.draw_seats_asking(edit rng, start.turn)
   for move in samples.every_move() {
     refusal = ahead.refusal(move) else continue
+    excuse = story.excuse(ahead.scene(), refusal)
     expect typed_preview(start, seats, plan + [move, :invite(:asha, :gate)])
-      == "\"{commands.spelling(move)}\" won't work at {clock(ahead.now)}. {story.excuse(ahead, refusal)}"
+      == "\"{commands.spelling(move)}\" won't work at {clock(ahead.now)}. {excuse}"
   }
 }

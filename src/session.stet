@@ -6,49 +6,18 @@ import ./game { Game, Move, Played, Supply }
 import ./gentle
 import ./matches { Match }
 import ./people { Player, uncle }
-import ./powder { Throw }
-import ./preview { Snag }
+import ./plans { Plan }
+import ./preview
 import ./prose { labeled, listing, paragraph }
 import ./rivals
 import ./seats { Seats }
 import ./story
-import ./timetable { Time, noon }
+import ./timetable { noon }
 
 const rules_page: Str = embed "rules.txt"
 const commands_page: Str = embed "commands.txt"
 
 pub data Reply { lines: List<Text>, is_last: Bool = false }
-
-// A person's moves, one for each turn from `start` on.
-data Plan {
-  start: Time = 0,
-  moves: List<Move> = [],
-  marking: List<Throw> = [],  // The throws that left a mark in its preview, when it was typed.
-}
-
-// Makes a plan for the player whose turn it is, or fails as its preview would.
-fn Plan.previewed(game: Game, moves: List<Move>) -> Plan {
-  claim succeeds == (preview.rehearse(game, moves) returns _)
-  claim if succeeds { result.start == game.now and result.moves == moves }
-
-  planned = preview.rehearse(game, moves)
-  marking = planned.throws_until(noon).filter(throw => planned.would_mark(throw))
-  Plan { start: game.now, moves, marking }
-}
-
-fn Plan.waiting(start: Time) -> Plan { Plan { start, moves: List.filled(noon - start, :wait) } }
-
-// Says whether the plan's move for this turn is a throw that marked the shirt in its preview, and
-// now wouldn't. The rest of the plan counts, as far as it's legal, since it may change a walk.
-fn Plan.has_lost_marks(self, game: Game) -> Bool {
-  some(:throw(friend)) = @moves.get(game.now - @start) else return false
-  throw = Throw { player: game.turn, friend, time: game.now }
-  if not @marking.has(throw) { return false }
-
-  var ahead = copy game
-  preview.play_ahead(edit ahead, @moves[game.now - @start..]) catch _ {}
-  not ahead.would_mark(throw)
-}
 
 // Plans are kept out of the game, so that the board, previews, hints and computers can't see them.
 pub type Session {
@@ -73,8 +42,6 @@ pub fn greeting(game: Game, seats: Seats, title: Str) -> List<Text> {
   var lines: List<Text> = ["THE LAST WHITE SHIRT, {title}", ""]
   lines + paragraph(bet) + [""] + help(game, seats)
 }
-
-spec fn Plan.at(self, time: Int) -> Move? { @moves.get(time - @start) }
 
 spec fn Session.is_asking(self) -> Bool {
   @seats.is_person(@game.turn) and @plans[Int(@game.turn)].at(@game.now) is none
@@ -162,11 +129,11 @@ pub fn Session.respond(edit self, line: Str) -> Reply {
   match command {
     :play(move) => @take_turn(move)
     :plan(moves) => {
-      plan = Plan.previewed(@game, moves) catch snag { return @asking(paragraph(snag.message())) }
+      plan = Plan.previewed(@game, moves) catch snag { return @asking(story.refused(snag)) }
       @follow(plan)
     }
     :done => @follow(Plan.waiting(@game.now))
-    :preview(plan) => @asking(preview.report(@game, @seats, plan))
+    :preview(moves) => @asking(preview.report(@game, @seats, moves))
     :meetings => @asking(board.meetings(@game))
     :look => @asking(board.overview(@game, @seats))
     :shirt => @asking(ending.shirt_report(@game, @seats, @game.now))
@@ -214,7 +181,10 @@ fn Session.take_turn(edit self, move: Move) -> Reply {
   }
 
   told = @game.history.size
-  @game.play(move) catch refusal { return @asking(paragraph(story.excuse(@game, refusal))) }
+  @game.play(move) catch refusal {
+    return @asking(paragraph(story.excuse(@game.scene(), refusal)))
+  }
+
   @play_on(told)
 }
 
@@ -233,8 +203,8 @@ fn Session.play_on(edit self, told: Size) -> Reply {
 
   var notice = List<Text>()
   while not @game.is_over() and @unasked_move() is some(move) {
-    if @reason_to_stop(move) is some(reason) {
-      notice = paragraph("{reason} Your plan stops here.")
+    if @plans[Int(@game.turn)].setback(@game) is some(setback) {
+      notice = story.plan_stopped(setback)
       @plans[Int(@game.turn)] = Plan {}
       break
     }
@@ -251,22 +221,11 @@ fn Session.play_on(edit self, told: Size) -> Reply {
   @asking(lines + board.overview(@game, @seats) + notice)
 }
 
-// Computers have no plan and choose only legal moves, but another's move can spoil a person's plan.
-fn Session.reason_to_stop(self, move: Move) -> Text? {
-  if @game.refusal(move) is some(refusal) {
-    Snag { move, time: @game.now, excuse: story.excuse(@game, refusal) }.message()
-  } else if @plans[Int(@game.turn)].has_lost_marks(@game) {
-    "\"{commands.spelling(move)}\" would no longer mark the shirt."
-  } else {
-    none
-  }
-}
-
 fn Session.play_unasked(edit self, move: Move) {
   // No plan spends powder on a throw that has lost all its marks.
   proved require not @plans[Int(@game.turn)].has_lost_marks(@game)
 
-  @game.play(move) catch _ { panic("a plan stops before an illegal move") }
+  @game.play(move) catch _ { panic("neither a computer nor a plan makes an illegal move") }
 }
 
 // Returns none if the player whose turn it is has to be asked.
@@ -274,9 +233,6 @@ fn Session.unasked_move(self) -> Move? {
   match @seats.of(@game.turn) {
     :sharp => rivals.choose(@game, @contest)
     :gentle => gentle.choose(@game)
-    :you | :person(_) => {
-      plan = @plans[Int(@game.turn)]
-      plan.moves.get(@game.now - plan.start)
-    }
+    :you | :person(_) => @plans[Int(@game.turn)].move_at(@game.now)
   }
 }

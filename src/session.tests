@@ -3,7 +3,7 @@ import ./expected
 import ./samples { relay_after }
 import ./setup
 import ./shirt { Shirt }
-import ./timetable { clock }
+import ./timetable { Time, clock }
 
 const prompt = "Your move?"
 

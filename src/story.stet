@@ -1,11 +1,13 @@
-// Tells what the players did, and where their colors went.
+// Tells what the players did, what they couldn't do, and where their colors went.
+import ./commands
 import ./game { Game, Played, Refusal }
 import ./people { Friend, uncle }
+import ./plans { Setback, Snag }
 import ./powder { Link, Mark, carrier }
-import ./prose { labeled, labeled_steps, listing }
+import ./prose { labeled, labeled_steps, listing, paragraph }
 import ./seats { Seats }
 import ./shirt { Shirt }
-import ./timetable { Time, clock }
+import ./timetable { Scene, Time, clock }
 
 // Tells the moves after the first `told`, and the embraces that followed each turn. A blank line
 // ends each turn's part.
@@ -40,8 +42,7 @@ pub fn deed(game: Game, seats: Seats, played: Played) -> Text {
   }
 }
 
-pub fn excuse(game: Game, refusal: Refusal) -> Text {
-  scene = game.scene()
+pub fn excuse(scene: Scene, refusal: Refusal) -> Text {
   match refusal {
     :game_over => "That would be after noon, when the contest is over."
     :used_up(supply) => "You have no {supply.name} left."
@@ -54,6 +55,23 @@ pub fn excuse(game: Game, refusal: Refusal) -> Text {
     }
     :going_anyway(friend, place) => "{friend.title} is going to the {place.title} anyway."
   }
+}
+
+// Says why a preview is refused. A plan is refused in the same words.
+pub fn refused(snag: Snag) -> List<Text> { paragraph(snag_text(snag)) }
+
+pub fn plan_stopped(setback: Setback) -> List<Text> {
+  reason = match setback {
+    :illegal(snag) => snag_text(snag)
+    :lost_marks(move) => "\"{commands.spelling(move)}\" would no longer mark the shirt."
+  }
+
+  paragraph("{reason} Your plan stops here.")
+}
+
+fn snag_text(snag: Snag) -> Text {
+  reason = excuse(snag.scene, snag.refusal)
+  "\"{commands.spelling(snag.move)}\" won't work at {clock(snag.time)}. {reason}"
 }
 
 // Tells of the embraces at this time that passed a color on, or marked the shirt.

@@ -31,15 +31,15 @@ test "embraces are told at their own time" {
 }
 
 test "a refused invitation lists the streets" {
-  expect excuse(relay_after([]), :not_next_door(:asha))
+  expect excuse(relay_after([]).scene(), :not_next_door(:asha))
     == "Asha is at the Pond, where the streets lead to the Fort, the Hall and the Ghat."
 }
 
 test "each refusal has its excuse" {
-  game = relay_after([])
-  expect excuse(game, :used_up(:sweets)) == "You have no sweets left."
-  expect excuse(game, :busy(:dev)) == "Dev is busy with another player this turn."
-  expect excuse(game, :going_anyway(:asha, :fort)) == "Asha is going to the Fort anyway."
+  scene = relay_after([]).scene()
+  expect excuse(scene, :used_up(:sweets)) == "You have no sweets left."
+  expect excuse(scene, :busy(:dev)) == "Dev is busy with another player this turn."
+  expect excuse(scene, :going_anyway(:asha, :fort)) == "Asha is going to the Fort anyway."
 }
 
 // Names the colors of the throws, oldest first, whose trails pass the test.
