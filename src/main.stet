@@ -4,10 +4,11 @@ import io
 import terminal
 import ./announcer
 import ./game { Game }
+import ./guidance
 import ./matches { Match, Opening }
 import ./paint
 import ./seats { Seats }
-import ./session { Session, greeting }
+import ./session { Session }
 import ./setup
 
 // A Holi contest. Plan a chain of embraces that carries your color to the last white shirt in town.
@@ -48,13 +49,13 @@ fn main() -> u8 {
 fn play_once(seats: Seats, morning: Int) {
   var input = io.stdin()
   game = Game(setup.morning(morning))
-  show(greeting(game, seats, "morning {morning}"))
+  show(guidance.greeting(game, seats, "morning {morning}"))
   _ = play_morning(edit input, seats, game, contest: none)
 }
 
 fn play_match(seats: Seats, opening: Opening) {
   var contest = Match(opening), input = io.stdin()
-  show(greeting(contest.next_game(), seats, "a match of three mornings"))
+  show(guidance.greeting(contest.next_game(), seats, "a match of three mornings"))
   loop {
     game = contest.next_game()
     show(announcer.heading(contest, game, seats))

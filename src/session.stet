@@ -2,20 +2,18 @@
 import ./board
 import ./commands
 import ./ending
-import ./game { Game, Move, Played, Supply }
+import ./game { Game, Move, Played }
 import ./gentle
+import ./guidance
 import ./matches { Match }
-import ./people { Player, uncle }
+import ./people { Player }
 import ./plans { Plan }
 import ./preview
-import ./prose { labeled, listing, paragraph }
+import ./prose { paragraph }
 import ./rivals
 import ./seats { Seats }
 import ./story
 import ./timetable { noon }
-
-const rules_page: Str = embed "rules.txt"
-const commands_page: Str = embed "commands.txt"
 
 pub data Reply { lines: List<Text>, is_last: Bool = false }
 
@@ -33,14 +31,6 @@ pub type Session {
 
 pub fn Session.new(take seats: Seats, take game: Game, take contest: Match? = none) -> Session {
   Session { seats, game, contest }
-}
-
-pub fn greeting(game: Game, seats: Seats, title: Str) -> List<Text> {
-  bet = "It's Holi, and {uncle} has bet that he can stroll from the Gate to the Ghat by noon with "
-    + "his shirt still white. He won't let a player near him. But he'd never refuse a friend's "
-    + "embrace, and his friends have all posted their walks..."
-  var lines: List<Text> = ["THE LAST WHITE SHIRT, {title}", ""]
-  lines + paragraph(bet) + [""] + help(game, seats)
 }
 
 spec fn Session.is_asking(self) -> Bool {
@@ -137,8 +127,8 @@ pub fn Session.respond(edit self, line: Str) -> Reply {
     :meetings => @asking(board.meetings(@game))
     :look => @asking(board.overview(@game, @seats))
     :shirt => @asking(ending.shirt_report(@game, @seats, @game.now))
-    :help => @asking(help(@game, @seats))
-    :hint => @asking(hint(@game, @seats, @contest))
+    :help => @asking(guidance.help(@game, @seats))
+    :hint => @asking(guidance.hint(@game, @seats, @contest))
     :quit => Reply { lines: ["You slip away before noon. Happy Holi!"], is_last: true }
   }
 }
@@ -146,30 +136,6 @@ pub fn Session.respond(edit self, line: Str) -> Reply {
 fn Session.asking(self, take lines: List<Text>) -> Reply {
   prompt = if @seats.of(@game.turn) is :person(name) { "{name}, your move?" } else { "Your move?" }
   Reply { lines: lines + [prompt] }
-}
-
-fn help(game: Game, seats: Seats) -> List<Text> {
-  names =
-    game.order().map(player => if seats.of(player) is :you { "you" } else { seats.name(player) })
-  turns = "Each turn {listing(names)} make one move each. Then a quarter of an hour passes, "
-    + "everyone follows their posted walk, and those who meet embrace."
-  var lines: List<Text> = ["THE RULES"]
-  lines += labeled("  ", turns) + [""]
-  lines + "{rules_page}\n{commands_page}".lines().map(line => "{line}")
-}
-
-// Suggests the move that a sharp computer would make for the player whose turn it is.
-fn hint(game: Game, seats: Seats, contest: Match?) -> List<Text> {
-  move = rivals.choose(game, contest)
-  if move is :wait {
-    can_spend_later =
-      game.now + 1 < noon and Supply.all.any(supply => game.left(game.turn, supply) > 0)
-    reason = if can_spend_later { " Your supplies may be worth more later." } else { "" }
-    return ["Try: wait.{reason}"]
-  }
-
-  var lines: List<Text> = ["Try: {commands.spelling(move)}"]
-  lines + preview.report(game, seats, [move])
 }
 
 fn Session.take_turn(edit self, move: Move) -> Reply {

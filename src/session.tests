@@ -1,5 +1,6 @@
 import random
 import ./expected
+import ./guidance
 import ./samples { relay_after }
 import ./setup
 import ./shirt { Shirt }
@@ -73,7 +74,7 @@ test "every line of a game fits in 80 columns" {
   morning = each(1..=6)
   seats = if each(false, true) { Seats("parvathi", "gauranga", "bhagwati") } else { Seats() }
   var session = Session(seats, Game(setup.morning(morning)))
-  var lines = greeting(session.game, seats, "morning {morning}") + session.begin().lines
+  var lines = guidance.greeting(session.game, seats, "morning {morning}") + session.begin().lines
   while not session.game.is_over() {
     move = commands.spelling(rivals.choose(session.game, none))
     for line in ["meetings", "hint", "preview", "shirt", move] {
@@ -154,27 +155,6 @@ test "each command that takes no turn gives its own page" {
   expect session.respond("hint").lines[1..] == session.respond("preview throw asha").lines
   expect session.respond("throw esha").lines
     == ["Esha is too near Uncle Om, who would see you coming.", prompt]
-}
-
-test "the rules name the players, in their order" {
-  expect help(relay_after([]), Seats())[1]
-    == "  Each turn you, Meera and Kabir make one move each. Then a quarter of an hour"
-  lines = help(relay_after([]), Seats("parvathi", "gauranga", "bhagwati"))
-  expect lines[1].starts_with("  Each turn Parvathi, Gauranga and Bhagwati make one move each.")
-  expect lines.all(line => line.size <= 80)
-  expect help(Game(samples.relay(), :green), Seats())[1]
-    .starts_with("  Each turn Meera, Kabir and you make")
-}
-
-test "the help shows how to play a plan" {
-  expect help(relay_after([]), Seats())
-    .has("  throw asha, wait    play a plan: one move now, and one in each next turn")
-}
-
-test "a hint is for the player whose turn it is" {
-  game = relay_after([:wait, :wait, :wait, :wait])
-  lines = hint(game, Seats(green: "sam"), none)
-  expect lines[0] == "Try: throw asha" and lines.has("Score at noon: You 0, Sam 9 (+9), Kabir 0.")
 }
 
 test "friends are asked in turn, and a refused move asks the same one again" {
