@@ -2,61 +2,19 @@
 // knows nothing that you don't.
 part first_throw
 
-import ./game { Game, Move, Supply, is_in_sight }
+import ./game { Game, Move, Supply }
 import ./matches { Match, mornings }
 import ./people { Friend, Player }
 import ./powder { Throw }
 import ./shirt { Shirt }
 import ./timetable { noon }
-
-// How much a player cares about each one's points. Green minds its own chains, and blue likes
-// nothing better than to spoil pink's.
-table Taste | pink: Int | green: Int | blue: Int {
-  of_pink   | 4         | -2         | -2
-  of_green  | -1        | 4          | -1
-  of_blue   | -3        | 0          | 4
-}
+import ./weighing { shirt_after, worth }
 
 // How a game ends for one player. A tie is a shared win.
 table Outcome | rank: Int {
   loss        | 0
   tie         | 1
   win         | 2
-}
-
-fn outlook(shirt: Shirt, player: Player) -> Int {
-  taste = Taste.all[Int(player)]
-  taste.pink * shirt.score(:pink)
-    + taste.green * shirt.score(:green)
-    + taste.blue * shirt.score(:blue)
-}
-
-// What a move has to gain to be worth its supply. That falls to nothing as the turns run out,
-// or the uncle's embraces do. Powder is also free if there's more of it than could score later.
-fn price(game: Game, supply: Supply) -> Int {
-  left = game.left(game.turn, supply)
-  if supply is :powder and later_chances(game) < left { return 0 }
-
-  spare_turns = max(noon - game.now - left - 1, 0)
-  embraces = game.timetable.scenes[game.now + 1..].count(
-    scene => not scene.friends_at(scene.uncle).is_empty()
-  )
-  min(spare_turns, embraces) * if supply is :powder { 14 } else { 8 }
-}
-
-// Counts the later turns in which a throw would mark the shirt, if nobody changes a walk.
-fn later_chances(game: Game) -> Int {
-  scenes = game.timetable.scenes
-  var chances = 0
-  for time in game.now + 1..noon {
-    has_chance = Friend.all
-      .filter(friend => not is_in_sight(scenes[time], friend))
-      .map(friend => Throw { player: game.turn, friend, time })
-      .any(throw => game.would_mark(throw))
-    if has_chance { chances += 1 }
-  }
-
-  chances
 }
 
 // Waiting is listed first, so it wins a tie.
@@ -197,16 +155,4 @@ fn outcome_of(contest: Match?, last: Shirt, player: Player) -> Outcome {
 
 fn final_total(contest: Match?, last: Shirt, player: Player) -> Int {
   last.score(player) + if contest is some(earlier) { earlier.total(player) } else { 0 }
-}
-
-// Returns the shirt at noon, if this legal move is made and then no other.
-fn shirt_after(game: Game, move: Move) -> Shirt {
-  var after = copy game
-  after.play(move) catch _ { panic("only legal moves are weighed") }
-  Shirt.at(after, noon)
-}
-
-fn worth(game: Game, move: Move) -> Int {
-  cost = if move.supply() is some(supply) { price(game, supply) } else { 0 }
-  outlook(shirt_after(game, move), game.turn) - cost
 }
