@@ -41,7 +41,7 @@ fn best_endings(game: Game, contest: Match?) -> List<Move> {
 
 // Says how the game ends for the player whose turn it is, if this is its very last move.
 fn outcome_after(game: Game, contest: Match?, move: Move) -> Outcome {
-  // The lemmas in first_throw.stet need to know that these calls were made.
+  // The lemmas in first_throw_costs_no_win.stet need to know that these calls were made.
   claim shirt_after(game, move) returns _
   claim outcome_of(contest, shirt_after(game, move), game.turn) returns _
 

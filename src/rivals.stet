@@ -1,13 +1,13 @@
 // How a sharp computer plays. It traces each move that it could make through the posted walks, and
 // knows nothing that you don't. It makes the one that weighing.stet rates highest, except that it
 // won't wait in place of its first throw, and that it plays the very last move to win.
-part first_throw, last_move
+part first_throw_costs_no_win, last_move
 
 import ./game { Game, Move, Supply }
 import ./matches { Match, mornings }
 import ./people { Friend, Player }
-import ./powder { Throw }
-import ./shirt { Shirt }
+import ./powder { Mark, Throw }
+import ./shirt { Shirt, earned, total_earned }
 import ./timetable { noon }
 import ./weighing { shirt_after, worth }
 

@@ -1,6 +1,4 @@
 // How the marks lie on the shirt, and what they score.
-part covering
-
 import ./game { Game, is_older }
 import ./people { Friend, Player }
 import ./powder { Mark, carrier, last_link }
@@ -12,7 +10,7 @@ pub const top_bonus = 3
 // The marks are in the order that they landed, so each covers the earlier ones on its patch.
 pub type Shirt {
   pub readonly marks: List<Mark>,
-  first: Player,  // This player began each turn, which says which of a turn's throws is newer.
+  pub readonly first: Player,  // This player began each turn, which orders a turn's throws.
 }
   claim every j in 0..@marks.size {
     every i in 0..j {
@@ -32,12 +30,12 @@ spec fn covers(upper: Mark, lower: Mark, first: Player) -> Bool {
 }
 
 // This is the scoring that the game's rules print, and it doesn't depend on the marks' order.
-spec fn earned(shirt: Shirt, mark: Mark) -> Int {
+pub spec fn earned(shirt: Shirt, mark: Mark) -> Int {
   2 * mark.chain.size
     + if shirt.marks.any(other => covers(other, mark, shirt.first)) { 0 } else { 3 }
 }
 
-spec fn total_earned(shirt: Shirt, player: Player) -> Int {
+pub spec fn total_earned(shirt: Shirt, player: Player) -> Int {
   shirt.marks.filter(mark => mark.throw.player == player).sum(mark => earned(shirt, mark))
 }
 

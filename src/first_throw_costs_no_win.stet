@@ -1,5 +1,25 @@
-// Proves that a player's first marks can't cost them a win.
-part of shirt
+// Proves that a first throw ends the game no worse than a wait, so the rule to throw and the rule
+// to win never clash. A first throw only adds marks of its player's. Those can't lower that
+// player's score, or raise anyone else's.
+part of rivals
+
+proof fn first_throw_is_no_worse(game: Game, contest: Match?, move: Move) {
+  require is_first_throw(game, move)
+  require outcome_after(game, contest, :wait) returns _
+  require outcome_after(game, contest, move) returns _
+  claim outcome_after(game, contest, :wait).rank <= outcome_after(game, contest, move).rank
+
+  first_marks_are_no_worse(contest, shirt_after(game, :wait), shirt_after(game, move), game.turn)
+}
+
+proof fn first_marks_are_no_worse(contest: Match?, before: Shirt, after: Shirt, player: Player) {
+  require adds_first_marks(before, after, player)
+  claim outcome_of(contest, before, player).rank <= outcome_of(contest, after, player).rank
+
+  first_marks_only_help(before, after, player, :pink)
+  first_marks_only_help(before, after, player, :green)
+  first_marks_only_help(before, after, player, :blue)
+}
 
 // The player had no mark before, and the only change is that they now have some.
 pub spec fn adds_first_marks(before: Shirt, after: Shirt, player: Player) -> Bool {
