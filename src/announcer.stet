@@ -10,17 +10,25 @@ pub const ready_prompt = "Ready for the next morning?"
 pub const farewell = "The match is left unfinished. Happy Holi!"
 
 // Introduces the match's next morning, which is this game.
-pub fn heading(contest: Match, game: Game, seats: Seats) -> List<Text> {
-  ordinal = ["first", "second", "third"][contest.finished.size]
+pub fn heading(match_so_far: Match, game: Game, seats: Seats) -> List<Text> {
+  ordinal = ["first", "second", "third"][match_so_far.finished.size]
   order = game.order().map(player => seats.name(player)).join(", ")
-  ["", "This is morning {contest.next_number()}, the match's {ordinal}.", "Order of play: {order}."]
+  [
+    "",
+    "This is morning {match_so_far.next_number()}, the match's {ordinal}.",
+    "Order of play: {order}.",
+  ]
 }
 
 // Gives the totals after a morning, and after the last one who won the match.
-pub fn standings(contest: Match, seats: Seats) -> List<Text> {
-  totals = seats.scores(player => "{contest.total(player)}")
-  lines: List<Text> = ["", "Match after {contest.finished.size} of {mornings}: {totals}."]
-  if contest.is_over() { lines + paragraph(verdict(seats, contest.winners())) } else { lines }
+pub fn standings(match_so_far: Match, seats: Seats) -> List<Text> {
+  totals = seats.scores(player => "{match_so_far.total(player)}")
+  lines: List<Text> = ["", "Match after {match_so_far.finished.size} of {mornings}: {totals}."]
+  if match_so_far.is_over() {
+    lines + paragraph(verdict(seats, match_so_far.winners()))
+  } else {
+    lines
+  }
 }
 
 fn verdict(seats: Seats, winners: [Player]) -> Text {

@@ -3,18 +3,30 @@
 // player's score, or raise anyone else's.
 part of rivals
 
-proof fn first_throw_is_no_worse(game: Game, contest: Match?, move: Move) {
+proof fn first_throw_is_no_worse(game: Game, match_so_far: Match?, move: Move) {
   require is_first_throw(game, move)
-  require outcome_after(game, contest, :wait) returns _
-  require outcome_after(game, contest, move) returns _
-  claim outcome_after(game, contest, :wait).rank <= outcome_after(game, contest, move).rank
+  require outcome_after(game, match_so_far, :wait) returns _
+  require outcome_after(game, match_so_far, move) returns _
+  claim outcome_after(game, match_so_far, :wait).rank
+    <= outcome_after(game, match_so_far, move).rank
 
-  first_marks_are_no_worse(contest, shirt_after(game, :wait), shirt_after(game, move), game.turn)
+  first_marks_are_no_worse(
+    match_so_far,
+    shirt_after(game, :wait),
+    shirt_after(game, move),
+    game.turn,
+  )
 }
 
-proof fn first_marks_are_no_worse(contest: Match?, before: Shirt, after: Shirt, player: Player) {
+proof fn first_marks_are_no_worse(
+  match_so_far: Match?,
+  before: Shirt,
+  after: Shirt,
+  player: Player,
+) {
   require adds_first_marks(before, after, player)
-  claim outcome_of(contest, before, player).rank <= outcome_of(contest, after, player).rank
+  claim outcome_of(match_so_far, before, player).rank
+    <= outcome_of(match_so_far, after, player).rank
 
   first_marks_only_help(before, after, player, :pink)
   first_marks_only_help(before, after, player, :green)

@@ -1,4 +1,4 @@
-// The contest's rules: whose turn it is, which moves they may make, and what's on the shirt.
+// A morning's rules: whose turn it is, which moves they may make, and what's on the shirt.
 import ./people { Friend, Player, position }
 import ./powder { Mark, Throw, Trail, is_true_mark, last_link }
 import ./timetable { Scene, Time, Timetable, is_delayed, is_diverted, noon, only_reroutes }

@@ -31,8 +31,8 @@ pub fn help(game: Game, seats: Seats) -> List<Text> {
 }
 
 // Suggests the move that a sharp computer would make for the player whose turn it is.
-pub fn hint(game: Game, seats: Seats, contest: Match?) -> List<Text> {
-  move = rivals.choose(game, contest)
+pub fn hint(game: Game, seats: Seats, match_so_far: Match?) -> List<Text> {
+  move = rivals.choose(game, match_so_far)
   if move is :wait {
     can_spend_later =
       game.now + 1 < noon and Supply.all.any(supply => game.left(game.turn, supply) > 0)

@@ -50,19 +50,19 @@ fn play_once(seats: Seats, morning: Int) {
   var input = io.stdin()
   game = Game(setup.morning(morning))
   show(guidance.greeting(game, seats, "morning {morning}"))
-  _ = play_morning(edit input, seats, game, contest: none)
+  _ = play_morning(edit input, seats, game, match_so_far: none)
 }
 
 fn play_match(seats: Seats, opening: Opening) {
-  var contest = Match(opening), input = io.stdin()
-  show(guidance.greeting(contest.next_game(), seats, "a match of three mornings"))
+  var match_so_far = Match(opening), input = io.stdin()
+  show(guidance.greeting(match_so_far.next_game(), seats, "a match of three mornings"))
   loop {
-    game = contest.next_game()
-    show(announcer.heading(contest, game, seats))
-    finished = play_morning(edit input, seats, game, copy contest) else return
-    contest.record(finished)
-    show(announcer.standings(contest, seats))
-    if contest.is_over() { return }
+    game = match_so_far.next_game()
+    show(announcer.heading(match_so_far, game, seats))
+    finished = play_morning(edit input, seats, game, copy match_so_far) else return
+    match_so_far.record(finished)
+    show(announcer.standings(match_so_far, seats))
+    if match_so_far.is_over() { return }
     if not seats.people().is_empty() and not is_ready(edit input) {
       return show([announcer.farewell])
     }
@@ -70,10 +70,10 @@ fn play_match(seats: Seats, opening: Opening) {
 }
 
 // Returns the game at noon, or none if it was stopped before that.
-fn play_morning(edit input: io.Reader, seats: Seats, game: Game, contest: Match?) -> Game? {
+fn play_morning(edit input: io.Reader, seats: Seats, game: Game, match_so_far: Match?) -> Game? {
   claim if succeeds and result is some(ended) { ended.is_over() and ended.first == game.first }
 
-  var session = Session(seats, game, contest), reply = session.begin()
+  var session = Session(seats, game, match_so_far), reply = session.begin()
   show(reply.lines)
   while not reply.is_last {
     reply = session.respond(next_line(edit input))

@@ -1,4 +1,4 @@
-// The people in the contest.
+// The people in the game.
 
 pub const uncle = "Uncle Om"  // He's the one in the white shirt.
 

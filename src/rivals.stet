@@ -19,8 +19,8 @@ spec fn is_first_throw(game: Game, move: Move) -> Bool {
   move is :throw(_) and game.allows(move) and not has_thrown(game)
 }
 
-// Picks a move for the player whose turn it is. In a match, `contest` has the earlier mornings.
-pub fn choose(game: Game, contest: Match?) -> Move {
+// Picks a move for the player whose turn it is. Outside a match, `match_so_far` is none.
+pub fn choose(game: Game, match_so_far: Match?) -> Move {
   require not game.is_over()
   claim game.refusal(result) is none
 
@@ -35,15 +35,21 @@ pub fn choose(game: Game, contest: Match?) -> Move {
   // On the very last move it wins alone if any move does, and shares the win if any move does that.
   // That move follows 29 others, and in a match 2 mornings. The numbers are written out, so that a
   // slip in `is_very_last` shows.
-  claim if game.history.size == 29 and (contest is none or contest?.finished.size == 2) {
+  claim if game.history.size == 29 and (match_so_far is none or match_so_far?.finished.size == 2) {
     every move: Move {
       if game.allows(move) {
-        outcome_after(game, contest, move).rank <= outcome_after(game, contest, result).rank
+        outcome_after(game, match_so_far, move).rank
+          <= outcome_after(game, match_so_far, result).rank
       }
     }
   }
 
-  moves = if is_very_last(game, contest) { best_endings(game, contest) } else { legal_moves(game) }
+  moves = if is_very_last(game, match_so_far) {
+    best_endings(game, match_so_far)
+  } else {
+    legal_moves(game)
+  }
+
   favorite(game, moves)
 }
 

@@ -109,11 +109,11 @@ test "a sharp computer may prefer sweets to a first throw that would mark" {
 }
 
 // Ranks the end that the very last move gives its player: 2 for a win, 1 for a shared one, or 0.
-fn outcome(game: Game, contest: Match?, move: Move) -> Int {
+fn outcome(game: Game, match_so_far: Match?, move: Move) -> Int {
   var ended = copy game
   ended.play(move)
   var winners = Shirt.at(ended, noon).winners()
-  if contest is some(earlier) {
+  if match_so_far is some(earlier) {
     var whole = copy earlier
     whole.record(ended)
     winners = whole.winners()
@@ -123,29 +123,30 @@ fn outcome(game: Game, contest: Match?, move: Move) -> Int {
 }
 
 // Checks the choice of a game's very last move, and says whether playing to win changed it.
-fn check_last_move(game: Game, contest: Match?) -> Bool {
+fn check_last_move(game: Game, match_so_far: Match?) -> Bool {
   moves = legal_moves(game)
-  best = moves.map(move => outcome(game, contest, move)).max()
-  wanted = expected_choice(game, moves.filter(move => outcome(game, contest, move) == best))
-  expect choose(game, contest) == wanted
+  best = moves.map(move => outcome(game, match_so_far, move)).max()
+  wanted = expected_choice(game, moves.filter(move => outcome(game, match_so_far, move) == best))
+  expect choose(game, match_so_far) == wanted
   wanted != expected_choice(game, moves)
 }
 
 test "a match's very last move shares the win where waiting would lose by a point" {
-  var contest = Match(230), game = contest.next_game()
-  while contest.finished.size < 2 or game.history.size < 29 {
-    game.play(choose(game, copy contest))
+  var match_so_far = Match(230), game = match_so_far.next_game()
+  while match_so_far.finished.size < 2 or game.history.size < 29 {
+    game.play(choose(game, copy match_so_far))
     if game.is_over() {
-      contest.record(game)
-      game = contest.next_game()
+      match_so_far.record(game)
+      game = match_so_far.next_game()
     }
   }
 
-  expect game.turn == :green and choose(game, copy contest) == :sweets(:farid)
-  expect outcome(game, copy contest, :sweets(:farid)) == 1
+  expect game.turn == :green and choose(game, copy match_so_far) == :sweets(:farid)
+  expect outcome(game, copy match_so_far, :sweets(:farid)) == 1
   game.play(:wait)
-  contest.record(game)
-  expect contest.winners() == [:pink] and contest.total(:pink) == contest.total(:green) + 1
+  match_so_far.record(game)
+  expect match_so_far.winners() == [:pink]
+    and match_so_far.total(:pink) == match_so_far.total(:green) + 1
 }
 
 test "a white shirt isn't a shared win" {
@@ -198,20 +199,20 @@ fn draw_late_game(edit rng: random.Rng) -> (Timetable, List<Move>) {
 // Plays the same drawn moves on three mornings, so that each player makes each of them once, and
 // only the mornings' last moves can part the totals. Says whether playing to win changed the third.
 fn check_close_match(seed: Int) -> Bool {
-  var rng = random.new(seed), contest = Match(1)
+  var rng = random.new(seed), match_so_far = Match(1)
   (timetable, moves) = draw_late_game(edit rng)
   loop {
-    var game = Game(timetable, Player.all[contest.finished.size])
+    var game = Game(timetable, Player.all[match_so_far.finished.size])
     for move in moves { game.play(move) }
-    if contest.finished.size == 2 {
+    if match_so_far.finished.size == 2 {
       _ = check_last_move(game, none)
-      return check_last_move(game, contest)
+      return check_last_move(game, match_so_far)
     }
 
-    expect choose(game, copy contest) == expected_choice(game, legal_moves(game))
+    expect choose(game, copy match_so_far) == expected_choice(game, legal_moves(game))
     endings = shirt_changing_moves(game) + [:wait]
     game.play(endings[rng.below(endings.size)])
-    contest.record(game)
+    match_so_far.record(game)
   }
 }
 

@@ -21,7 +21,7 @@ pub data Reply { lines: List<Text>, is_last: Bool = false }
 pub type Session {
   seats: Seats,
   pub readonly game: Game,
-  contest: Match?,                  // The match so far, if this morning is part of one.
+  match_so_far: Match?,             // This is none unless the morning is part of a match.
   plans: [Plan; 3] = [Plan {}; 3],  // Each player's latest. To be done is to plan only waits.
 }
   // Only people have plans.
@@ -29,8 +29,12 @@ pub type Session {
     @seats.is_person(player) or @plans[Int(player)].moves.is_empty()
   }
 
-pub fn Session.new(take seats: Seats, take game: Game, take contest: Match? = none) -> Session {
-  Session { seats, game, contest }
+pub fn Session.new(
+  take seats: Seats,
+  take game: Game,
+  take match_so_far: Match? = none,
+) -> Session {
+  Session { seats, game, match_so_far }
 }
 
 spec fn Session.is_asking(self) -> Bool {
@@ -128,7 +132,7 @@ pub fn Session.respond(edit self, line: Str) -> Reply {
     :look => @asking(board.overview(@game, @seats))
     :shirt => @asking(ending.shirt_report(@game, @seats, @game.now))
     :help => @asking(guidance.help(@game, @seats))
-    :hint => @asking(guidance.hint(@game, @seats, @contest))
+    :hint => @asking(guidance.hint(@game, @seats, @match_so_far))
     :quit => Reply { lines: ["You slip away before noon. Happy Holi!"], is_last: true }
   }
 }
@@ -197,7 +201,7 @@ fn Session.play_unasked(edit self, move: Move) {
 // Returns none if the player whose turn it is has to be asked.
 fn Session.unasked_move(self) -> Move? {
   match @seats.of(@game.turn) {
-    :sharp => rivals.choose(@game, @contest)
+    :sharp => rivals.choose(@game, @match_so_far)
     :gentle => gentle.choose(@game)
     :you | :person(_) => @plans[Int(@game.turn)].move_at(@game.now)
   }
