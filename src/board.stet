@@ -2,7 +2,7 @@
 import ./game { Game, Supply, is_in_sight }
 import ./people { Friend, Player, uncle }
 import ./powder { carrier, is_wet, wet_turns }
-import ./prose { labeled, labeled_items, labeled_steps, listing }
+import ./prose { banner, labeled, labeled_items, labeled_steps, listing }
 import ./seats { Seats }
 import ./shirt { Shirt }
 import ./timetable { Scene, Time, Timetable, clock, noon }
@@ -11,8 +11,7 @@ import ./town { Place }
 const cell_width = 16  // This leaves room for a place with everyone in it.
 
 pub fn overview(game: Game, seats: Seats) -> List<Text> {
-  heading = "== {clock(game.now)}, turn {game.now + 1} of {noon} ".pad_end(78, '=')
-  var lines: List<Text> = [heading]
+  var lines: List<Text> = [banner("{clock(game.now)}, turn {game.now + 1} of {noon}")]
   lines += town_map(game.scene()) + [""]
   lines += walks(game.timetable, game.now) + [""]
   lines += standings(game, seats)
@@ -57,10 +56,12 @@ fn walks(timetable: Timetable, now: Time) -> List<Text> {
 
   var lines: List<Text> = [walk_line("", times)]
   for friend in Friend.all {
-    lines.push(walk_line(friend.title, ahead.map(scene => stop(scene, scene.place_of(friend)))))
+    lines.push(
+      walk_line(friend.title, ahead.map(scene => walk_cell(scene, scene.place_of(friend))))
+    )
   }
 
-  lines.push(walk_line(uncle, ahead.map(scene => stop(scene, scene.uncle))))
+  lines.push(walk_line(uncle, ahead.map(scene => walk_cell(scene, scene.uncle))))
   lines
 }
 
@@ -69,7 +70,7 @@ fn walk_line(name: Str, cells: [Text]) -> Text {
 }
 
 // Names a place, with ! if a friend embraces the uncle there, or * if friends meet without him.
-fn stop(scene: Scene, place: Place) -> Text {
+fn walk_cell(scene: Scene, place: Place) -> Text {
   friends = scene.friends_at(place).size
   sign = if place == scene.uncle and friends > 0 { "!" } else if friends > 1 { "*" } else { "" }
   "{place.title}{sign}"

@@ -1,7 +1,7 @@
 // Shows the shirt, the chain behind each mark, and who won.
 import ./game { Game }
 import ./people { Friend, Player, uncle }
-import ./prose { listing, paragraph }
+import ./prose { banner, listing, paragraph }
 import ./seats { Seats }
 import ./shirt { Shirt }
 import ./story
@@ -14,7 +14,7 @@ const template: Str = embed "shirt.txt"
 pub fn finale(game: Game, seats: Seats) -> List<Text> {
   shirt = Shirt.at(game, noon)
   scores = seats.scores(player => "{shirt.score(player)}")
-  var lines: List<Text> = ["== Noon ".pad_end(78, '=')]
+  var lines: List<Text> = [banner("Noon")]
   lines.push("{uncle} stands on the steps of the Ghat, and looks down at his shirt.")
   lines.push("")
   lines += shirt_report(game, seats, noon) + ["", "Final score: {scores}."]

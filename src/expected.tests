@@ -23,14 +23,14 @@ pub fn deed(scene: Scene, seats: Seats, player: Player, move: Move) -> Text {
   if name == "You" { "You {verb}{rest}." } else { "{name} {verb}s{rest}." }
 }
 
-pub fn stop(scenes: [Scene], link: Link) -> Text {
+pub fn link_text(scenes: [Scene], link: Link) -> Text {
   "{link.friend.title} ({scenes[link.time].place_of(link.friend).title} {clock(link.time)})"
 }
 
 pub fn mark(scenes: [Scene], seats: Seats, shirt: Shirt, mark: Mark) -> Text {
   player = mark.throw.player
   layer = if shirt.is_on_top(mark) { "top" } else { "under" }
-  chain = mark.chain.map(link => stop(scenes, link)).join(" > ")
+  chain = mark.chain.map(link => link_text(scenes, link)).join(" > ")
   landing = "shirt ({scenes[mark.time].uncle.title} {clock(mark.time)})"
   "{layer} {player.color} {shirt.points(mark)} {seats.name(player)} > {chain} > {landing}"
 }

@@ -169,7 +169,7 @@ fn replies_in(printed: Str) -> List<Text> {
 }
 
 // Lists each board's time, and the first word of each question.
-fn stops(printed: Str) -> Text {
+fn boards_and_prompts(printed: Str) -> Text {
   lines_with(printed, [", turn ", "?"])
     .map(line => line.trim_prefix("== ").cut(' ').0.trim_suffix(","))
     .join(" ")
@@ -179,7 +179,7 @@ test "a plan's moves are told as they're made, with no board between them" with 
   with_tool(() => {
     ended = run_command("--morning 12", input: "throw hari, invite chitra hall\ndone\n")
     expect ended == run_command("--morning 12", input: "t h,i c to the hall\ndone\n")
-    expect stops(ended.stdout) == "9:30 Your 10:00 Your"
+    expect boards_and_prompts(ended.stdout) == "9:30 Your 10:00 Your"
     expect ended.stdout.contains("\nFinal score: You 28, Meera 117, Kabir 111.\n")
 
     told = replies_in(ended.stdout)[1].cut_text("== 10:00").0.lines()
@@ -197,7 +197,7 @@ test "a plan that can't be previewed isn't played at all" with scenarios {
     expect replies[1].replace("\n", " ")
       == `"throw bilal" won't work at 9:45. Bilal is too near Uncle Om, who would see you coming.`
     expect replies[2] == `"throw esha" won't work at 10:15. You have no powder left.`
-    expect stops(replies[3]) == "9:30" and replies[3].count("powder 3") == 3
+    expect boards_and_prompts(replies[3]) == "9:30" and replies[3].count("powder 3") == 3
   })
 }
 
@@ -212,7 +212,7 @@ test "a plan with anything but moves in it is refused" with scenarios {
       printed = run_command("--morning 12", input: "throw hari,{rest}\nlook\n").stdout
       replies = replies_in(printed)
       expect replies[1] == why
-      expect stops(replies[2]) == "9:30" and replies[2].count("powder 3") == 3
+      expect boards_and_prompts(replies[2]) == "9:30" and replies[2].count("powder 3") == 3
     }
   })
 }
@@ -223,7 +223,7 @@ test "a plan may last until noon, and no longer" with scenarios {
     ended = run_command("--morning 12 --green gentle --blue gentle", input: "{ten}, wait\n{ten}\n")
     expect replies_in(ended.stdout)[1]
       == "\"wait\" won't work at 12:00. That would be after noon, when the contest is\nover."
-    expect stops(ended.stdout) == "9:30 Your Your"
+    expect boards_and_prompts(ended.stdout) == "9:30 Your Your"
     expect ended.stdout.contains("\nFinal score: You 0, Meera 20, Kabir 39.\n")
   })
 }
@@ -232,7 +232,7 @@ test "the others are asked during a plan, and learn of its moves once they're ma
   with_tool(() => {
     after = "preview throw asha\nthrow asha\n{all_done}"
     printed = run_command(family_morning, input: "throw hari, invite chitra hall\n{after}").stdout
-    expect stops(printed) == "9:30 Priya 9:30 Sam Sam 9:30 Jo 9:45 Sam 10:00 Priya"
+    expect boards_and_prompts(printed) == "9:30 Priya 9:30 Sam Sam 9:30 Jo 9:45 Sam 10:00 Priya"
     expect printed.contains("\nFinal score: Priya 16, Sam 31, Jo 0.\n")
 
     replies = replies_in(printed)
@@ -248,7 +248,7 @@ test "several plans go on at once, in a match's order" with scenarios {
   with_tool(() => {
     second = "throw bilal, wait\ndone\nthrow chitra, wait, wait\ndone\ndone\n"
     printed = run_command(family_match, input: "{all_done}\n{second}").stdout
-    expect stops(printed)
+    expect boards_and_prompts(printed)
       == "9:30 Priya 9:30 Sam 9:30 Jo Ready 9:30 Sam 9:30 Jo 9:30 Priya 10:00 Sam 10:15 Priya Ready"
     expect printed.contains("\nMatch after 2 of 3: Priya 7, Sam 8, Jo 0.\n")
   })
@@ -260,7 +260,7 @@ test "a plan stops before a throw that has lost its marks, which can still be ty
   with_tool(() => {
     typed = "wait, throw hari\n{spoiler}\ndone\nthrow hari\n"
     printed = run_command(family_morning, input: typed).stdout
-    expect stops(printed) == "9:30 Priya 9:30 Sam 9:30 Jo 9:45 Priya 9:45 Sam"
+    expect boards_and_prompts(printed) == "9:30 Priya 9:30 Sam 9:30 Jo 9:45 Priya 9:45 Sam"
 
     replies = replies_in(printed)
     expect replies[3].lines().last()
@@ -366,7 +366,7 @@ test "a command can be cut short, and an h is help and an s is sweets" with scen
     printed = run_command("--morning 12", input: "h\nhi\nsh\nm\nl\ns a\n").stdout
     in_full = "help\nhint\nshirt\nmeetings\nlook\nsweets asha\n"
     expect printed == run_command("--morning 12", input: in_full).stdout
-    expect stops(printed) == "9:30 Your Your Your Your Your 9:30 Your 9:45 Your"
+    expect boards_and_prompts(printed) == "9:30 Your Your Your Your Your 9:30 Your 9:45 Your"
 
     replies = replies_in(printed)
     expect replies[1].starts_with("THE RULES\n")
@@ -388,7 +388,7 @@ test "a plan with a mistyped move is refused in that move's words" with scenario
     ]) {
       replies = replies_in(run_command("--morning 12", input: "throw hari, {move}\nlook\n").stdout)
       expect replies[1] == why
-      expect stops(replies[2]) == "9:30" and replies[2].count("powder 3") == 3
+      expect boards_and_prompts(replies[2]) == "9:30" and replies[2].count("powder 3") == 3
     }
   })
 }
@@ -398,7 +398,7 @@ test "a computer can take a planned throw's marks away" with scenarios {
     typed = "throw asha, throw bilal, throw chitra\ndone\n"
     printed = run_command("--morning 1", input: typed).stdout
     expect first_turn(printed)[2] == "Kabir keeps Esha"
-    expect stops(printed) == "9:30 Your 9:45 Your"
+    expect boards_and_prompts(printed) == "9:30 Your 9:45 Your"
     expect printed.contains("\nFinal score: You 18, Meera 67, Kabir 65.\n")
 
     reply = replies_in(printed)[1]
@@ -423,7 +423,7 @@ test "a planned throw is made even if all its marks are now different ones" with
   with_tool(() => {
     typed = "preview wait, throw bilal\nwait, throw bilal\ninvite bilal pond\n{all_done}"
     printed = run_command("--morning 4 --pink priya --green sam --blue jo", input: typed).stdout
-    expect stops(printed) == "9:30 Priya Priya 9:30 Sam 9:30 Jo 9:45 Sam 10:00 Priya"
+    expect boards_and_prompts(printed) == "9:30 Priya Priya 9:30 Sam 9:30 Jo 9:45 Sam 10:00 Priya"
     expect not printed.contains("stops here")
 
     previewed = replies_in(printed)[1]

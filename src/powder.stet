@@ -23,6 +23,7 @@ pub data Mark { throw: Throw, chain: Chain, time: Time }
 // What became of a throw, in order of time. There's a chain for each friend that it reached.
 pub data Trail { chains: List<Chain>, marks: List<Mark> }
 
+// Returns the chain's last link. The spec `last_link` is the same, and is kept apart on purpose.
 pub fn carrier(chain: Chain) -> Link { chain[chain.size - 1] }
 
 // The chain starts at the throw, and each friend got the color from the one before: later than that

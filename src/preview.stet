@@ -49,10 +49,10 @@ fn changed_walks(game: Game, planned: Game) -> List<Text> {
 fn new_trails(game: Game, planned: Game) -> List<Text> {
   earlier = game.throws_until(noon).size
   planned.throws_until(noon)[earlier..].flat_map(throw => {
-    stops =
-      planned.trail_until(throw, noon).chains[1..].map(chain => story.stop(planned, carrier(chain)))
+    links = planned.trail_until(throw, noon).chains[1..].map(chain => carrier(chain))
+    reached = links.map(link => story.link_text(planned, link))
     label = "{throw.friend.title}'s powder reaches "
-    if stops.is_empty() { ["{label}no other friend."] } else { labeled_items(label, stops) }
+    if reached.is_empty() { ["{label}no other friend."] } else { labeled_items(label, reached) }
   })
 }
 

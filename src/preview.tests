@@ -222,8 +222,8 @@ fn friends_reached(start: Game, plan: [Move], actual: Outcome) -> List<Text> {
     trail =
       powder.trace(actual.seen, powder.Throw { player: start.turn, friend, time: start.now + turn })
     links = trail.chains.map(chain => chain[chain.size - 1]).filter(link => link.friend != friend)
-    stops = links.map(link => expected.stop(actual.seen, link)).join(", ")
-    reached = if links.is_empty() { "no other friend." } else { stops }
+    listed = links.map(link => expected.link_text(actual.seen, link)).join(", ")
+    reached = if links.is_empty() { "no other friend." } else { listed }
     lines.push("{friend.title}'s powder reaches {reached}")
   }
 

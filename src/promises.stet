@@ -21,7 +21,9 @@ pub proof fn marks_land_on_time(game: Game, time: Time, mark: Mark) {
   }
 }
 
-// No move changes the marks that have landed.
+// No move changes the marks that have landed. Nothing calls this, since it's here for its claim. It
+// can't be a proof function, because a claim can't call `Game.play`, which edits the game. So it
+// makes the calls as ordinary code, and claims that it always returns true.
 pub fn move_leaves_the_past(game: Game, move: Move, mark: Mark) -> Bool {
   claim result
 

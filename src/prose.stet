@@ -3,6 +3,9 @@ import unicode/wrapping
 
 const page_width = 78
 
+// Rules a line across the page, with a title in it.
+pub fn banner(title: Str) -> Text { "== {title} ".pad_end(page_width, '=') }
+
 // Joins words as in "Asha, Dev and Hari".
 pub fn listing(words: [Text]) -> Text {
   if words.size <= 1 { return words.join("") }
@@ -19,7 +22,9 @@ pub fn labeled(label: Str, text: Str) -> List<Text> {
   rows
 }
 
-// Like `labeled`, but it never splits a step between rows.
+// Like `labeled`, but it never splits a step between rows. Rows break only at spaces, so a step's
+// own spaces are hidden as underscores, which are just as wide. That's safe because no label or
+// step has an underscore of its own. The only outside text in them is a name, of letters A to Z.
 pub fn labeled_steps(label: Str, steps: [Text]) -> List<Text> {
   labeled(label, steps.map(step => step.replace(" ", "_")).join(" "))
     .map(row => row.replace("_", " "))
@@ -37,5 +42,6 @@ pub fn labeled_items(label: Str, items: [Text]) -> List<Text> {
 
 pub fn paragraph(text: Str) -> List<Text> { labeled("", text) }
 
+expect banner("Noon") == "== Noon {"=".repeat(70)}"
 expect listing(["a"]) == "a" and listing(["a", "b", "c"]) == "a, b and c"
 expect labeled("1. ", "{"x".repeat(72)} to be") == ["1. {"x".repeat(72)} to", "   be"]

@@ -4,7 +4,7 @@ import ./people { Friend, Player }
 import ./powder { Mark, carrier, last_link }
 import ./timetable { Time }
 
-pub const points_per_friend = 2
+const points_per_friend = 2
 pub const top_bonus = 3
 
 // The marks are in the order that they landed, so each covers the earlier ones on its patch.
@@ -57,7 +57,7 @@ pub fn Shirt.is_on_top(self, mark: Mark) -> Bool {
   @layers(carrier(mark.chain).friend).last() == mark
 }
 
-pub fn chain_points(mark: Mark) -> Int { points_per_friend * mark.chain.size }
+fn chain_points(mark: Mark) -> Int { points_per_friend * mark.chain.size }
 
 pub fn Shirt.points(self, mark: Mark) -> Int {
   claim if @marks.has(mark) { result == earned(self, mark) }

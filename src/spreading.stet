@@ -93,4 +93,5 @@ spec fn has_colored(chains: [Chain], friend: Friend, time: Int, size: Int) -> Bo
   }
 }
 
+// This is `carrier` for the claims. Don't merge them, or a slip there would change the claims too.
 pub spec fn last_link(chain: Chain) -> Link { chain[chain.size - 1] }

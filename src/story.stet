@@ -118,13 +118,13 @@ pub fn mark_line(game: Game, seats: Seats, shirt: Shirt, mark: Mark) -> List<Tex
   label = "  {layer.pad_end(6)}{mark.throw.player.color.pad_end(6)}{points}  "
 
   var steps: List<Text> = [seats.name(mark.throw.player)]
-  for link in mark.chain { steps.push("> {stop(game, link)}") }
+  for link in mark.chain { steps.push("> {link_text(game, link)}") }
   steps.push("> shirt ({game.timetable.scenes[mark.time].uncle.title} {clock(mark.time)})")
   labeled_steps(label, steps)
 }
 
 // Names a friend, with where and when they got a color.
-pub fn stop(game: Game, link: Link) -> Text {
+pub fn link_text(game: Game, link: Link) -> Text {
   place = game.timetable.scenes[link.time].place_of(link.friend)
   "{link.friend.title} ({place.title} {clock(link.time)})"
 }
