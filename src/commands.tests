@@ -1,3 +1,5 @@
+import ./keyboard { one_line }
+
 test "every move can be typed" (move: Move) { expect parse(spelling(move), :pink) == :play(move) }
 
 test "words can be shortened, capitalized or padded out" {
@@ -35,7 +37,7 @@ test "no line causes a panic" (line: Text) {
 }
 
 test "every plan can be previewed" (plan: List<Move>) {
-  expect parse("preview {plan.map(move => spelling(move)).join(", ")}", :pink) == :preview(plan)
+  expect parse("preview {one_line(plan)}", :pink) == :preview(plan)
 }
 
 test "a plan is made of moves" {
@@ -49,7 +51,7 @@ test "a plan is made of moves" {
 test "two or more moves with commas between them are a plan" (first: Move, rest: List<Move>) {
   moves = [first] + rest
   wanted: Command = if rest.is_empty() { :play(first) } else { :plan(moves) }
-  expect parse(moves.map(move => spelling(move)).join(", "), :pink) == wanted
+  expect parse(one_line(moves), :pink) == wanted
 }
 
 test "a plan to play is written as it is after preview, and holds only moves" {

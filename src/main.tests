@@ -1,5 +1,6 @@
 // These tests run the real main on a simulated machine.
 import server/scenarios { CommandResult, becomes_true, run_command, start_command }
+import ./keyboard { move_in_hint }
 
 fn with_tool(scene: fn()) { scenarios.run(main, autostart: false, scene) }
 
@@ -347,7 +348,7 @@ test "a match's last hint is for the win of the match, and previews that morning
       process.type_text(if turn is 10 | 20 { "\nhint\n" } else { "hint\n" })
       expect becomes_true(1s, () => process.stdout().count("\nTry: ") == turn + 1)
       printed = process.stdout()
-      process.type_text("{lines_with(printed, ["Try: "])[turn].trim_prefix("Try: ").cut('.').0}\n")
+      process.type_text("{move_in_hint(lines_with(printed, ["Try: "])[turn])}\n")
     }
 
     expect process.wait_for_exit(1s) == 0

@@ -2,6 +2,7 @@ import random
 import ./commands
 import ./ending
 import ./expected
+import ./keyboard { one_line }
 import ./people { Player }
 import ./rivals
 import ./samples { relay_after, wait_until }
@@ -170,16 +171,9 @@ test "every new mark is listed" {
 // A game that was played to its end, and where everyone stood as each time came.
 data Outcome { game: Game, seen: List<Scene>, shirt: Shirt }
 
-// Makes the plan's moves for the player who is next. Every other move is to wait.
-fn play_out(start: Game, plan: [Move]) -> Outcome {
-  var game = copy start, seen = copy start.timetable.scenes[..start.now + 1]
-  while not game.is_over() {
-    game.play(
-      if game.turn == start.turn { plan.get(game.now - start.now) else :wait } else { :wait }
-    )
-    if game.now == seen.size { seen.push(game.scene()) }
-  }
-
+fn play_out(start: Game, moves: [Move]) -> Outcome {
+  var game = copy start
+  seen = samples.play_alone(edit game, moves)
   Outcome { game, seen, shirt: Shirt.at(game, game.now) }
 }
 
@@ -260,7 +254,7 @@ fn scores_that_differ(without: Outcome, actual: Outcome, seats: Seats) -> Text {
 // Types a preview, and returns the reply without its prompt.
 fn typed_preview(start: Game, seats: Seats, plan: [Move]) -> Text {
   var session = Session(seats, start)
-  reply = session.respond("preview {plan.map(move => commands.spelling(move)).join(", ")}")
+  reply = session.respond("preview {one_line(plan)}")
   expected.unwrapped(reply.lines[..reply.lines.size - 1])
 }
 

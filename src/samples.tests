@@ -43,6 +43,19 @@ pub fn wait_until(edit game: Game, time: Int) {
   while game.now < time { game.play(:wait) }
 }
 
+// Plays until noon. The next player makes these moves, one in each turn, and every other move is to
+// wait. It fails at an illegal move, or else returns where everyone stood as each time came.
+pub fn play_alone(edit game: Game, moves: [Move]) -> List<Scene> {
+  (player, start) = (game.turn, game.now)
+  var seen = copy game.timetable.scenes[..start + 1]
+  while not game.is_over() {
+    game.play(if game.turn == player { moves.get(game.now - start) else :wait } else { :wait })
+    if game.now == seen.size { seen.push(game.scene()) }
+  }
+
+  seen
+}
+
 pub fn every_move() -> List<Move> {
   var moves: List<Move> = [:wait]
   for friend in Friend.all {

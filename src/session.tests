@@ -1,19 +1,13 @@
 import random
 import ./expected
 import ./guidance
-import ./samples { relay_after }
+import ./keyboard {
+  alone_after, family_on, hinted, moves_of, one_line, prompt, prompt_for, type_lines,
+}
+import ./samples
 import ./setup
 import ./shirt { Shirt }
 import ./timetable { Time, clock }
-
-const prompt = "Your move?"
-
-fn prompt_for(seats: Seats, player: Player) -> Text {
-  if seats.name(player) == "You" { prompt } else { "{seats.name(player)}, your move?" }
-}
-
-// Seats you and two sharp computers at the relay, after these moves.
-fn alone_after(moves: [Move]) -> Session { Session(Seats(), relay_after(moves)) }
 
 test "a move is followed by the rivals', and then by the next turn" {
   var session = alone_after([])
@@ -158,7 +152,7 @@ test "each command that takes no turn gives its own page" {
 }
 
 test "friends are asked in turn, and a refused move asks the same one again" {
-  var session = Session(Seats("priya", "SAM", "jo"), Game(setup.morning(12)))
+  var session = family_on(morning: 12)
   expect session.begin().lines.last() == "Priya, your move?"
   expect session.respond("throw hari").lines.last_items(2)
     == ["  Already approached this turn: Hari", "Sam, your move?"]
@@ -173,15 +167,8 @@ test "friends are asked in turn, and a refused move asks the same one again" {
     == ["Score at noon: Priya 16 (+16), Sam 31 (+31), Jo 0.", "Sam, your move?"]
 }
 
-// Types each line, and returns the replies.
-fn type_lines(edit session: Session, lines: [Str]) -> List<Reply> {
-  var replies = List<Reply>()
-  for line in lines { replies.push(session.respond(line)) }
-  replies
-}
-
 test "someone who is done isn't asked again, and the morning plays out when all are" {
-  var session = Session(Seats("priya", "SAM", "jo"), Game(setup.morning(12)))
+  var session = family_on(morning: 12)
   typed = ["throw hari", "throw green on asha", "done", "invite chitra hall", "done", "done"]
   replies = type_lines(edit session, typed)
   expect replies[..5].filter_map(reply => reply.lines.last()?.strip_suffix(", your move?"))
@@ -193,11 +180,6 @@ test "someone who is done isn't asked again, and the morning plays out when all 
   tops = lines.filter(line => line.starts_with("  top "))
   expect tops.size == 3
   expect tops.all(line => line.starts_with("  top   green") and line[18..].starts_with("Sam > "))
-}
-
-// Asks for a hint, and returns its move as it's typed.
-fn hinted(edit session: Session) -> Text {
-  session.respond("hint").lines[0].trim_prefix("Try: ").cut('.').0
 }
 
 test "a person who plays each hint doesn't sit out the morning" {
@@ -246,14 +228,8 @@ test "the same moves give the same shirt, whether computers or people make them"
   expect ending.finale(friends.game, Seats()) == ending.finale(mixed.game, Seats())
 }
 
-// Lists the moves that a player has made, as they're typed.
-fn moves_of(session: Session, player: Player) -> List<Text> {
-  made = session.game.history.filter(played => played.player == player)
-  made.map(played => commands.spelling(played.move))
-}
-
 test "a spoiled plan stops at no cost, its player is asked, and the other plans go on" {
-  var session = Session(Seats("priya", "sam", "jo"), Game(setup.morning(12)))
+  var session = family_on(morning: 12)
   typed = ["wait, throw hari, wait", "wait, throw hari, throw dev", "wait, sweets esha"]
   lines = type_lines(edit session, typed)[2].lines
   expect lines.last_items(4) == [
@@ -271,7 +247,7 @@ test "a spoiled plan stops at no cost, its player is asked, and the other plans 
 }
 
 test "a changed walk can spoil a plan, but not before that move's turn" {
-  var session = Session(Seats("priya", "sam", "jo"), Game(setup.morning(12)))
+  var session = family_on(morning: 12)
   replies = type_lines(edit session, ["wait, throw dev, invite hari well", "sweets hari", "done"])
   expect replies[2].lines.last() == "Sam, your move?"
   expect moves_of(session, :pink) == ["wait", "throw dev"]
@@ -283,7 +259,7 @@ test "a changed walk can spoil a plan, but not before that move's turn" {
 }
 
 test "the rest of a plan can save a throw's marks, but only up to its first illegal move" {
-  start = Session(Seats("priya", "sam", "jo"), Game(setup.morning(12)))
+  start = family_on(morning: 12)
 
   // In both plans the sweets would save the throw, and Sam makes the invitation illegal.
   var saved = copy start, stopped = copy start
@@ -296,7 +272,7 @@ test "the rest of a plan can save a throw's marks, but only up to its first ille
 }
 
 test "an illegal throw is refused as such, even if it has lost its marks too" {
-  var session = Session(Seats("priya", "sam", "jo"), Game(setup.morning(12)))
+  var session = family_on(morning: 12)
   typed = ["wait, throw hari", "wait, throw hari", "invite hari pond", "throw hari"]
   replies = type_lines(edit session, typed)
   expect replies[2].lines.any(line => line.contains("would no longer mark"))
@@ -307,22 +283,11 @@ test "an illegal throw is refused as such, even if it has lost its marks too" {
   ]
 }
 
-fn one_line(moves: [Move]) -> Text { moves.map(move => commands.spelling(move)).join(", ") }
-
 // Plays a plan up to its first illegal move while the others wait, and lists the times of that
 // player's throws that then mark the shirt.
-fn marking_times(game: Game, plan: [Move]) -> List<Time> {
+fn marking_times(game: Game, moves: [Move]) -> List<Time> {
   var ahead = copy game
-  while not ahead.is_over() {
-    move: Move = if ahead.turn == game.turn {
-      plan.get(ahead.now - game.now) else :wait
-    } else {
-      :wait
-    }
-
-    ahead.play(move) catch _ { break }
-  }
-
+  _ = samples.play_alone(edit ahead, moves) catch _ {}
   own = Shirt.at(ahead, noon).marks.filter(mark => mark.throw.player == game.turn)
   own.map(mark => mark.throw.time)
 }
@@ -419,7 +384,7 @@ test "a plan is refused in its preview's words, and none of it is played or kept
 }
 
 test "the last hint keeps a sure win" {
-  var session = Session(Seats("priya", "sam", "jo"), Game(setup.morning(3914)))
+  var session = family_on(morning: 3914)
   turns = [
     ["wait", "wait", "wait"],
     ["throw esha", "wait", "wait"],
