@@ -89,12 +89,19 @@ fn names_at(scene: Scene, place: Place) -> List<Text> {
   names
 }
 
+// Where an overview's parts are. After its banner come the map's five rows, a blank line, the
+// walks' times, a walk for each of the nine people, another blank line, and then the standings.
+const map_row = 1
+const map_height = 5
+const first_walk_row = 8
+const standings_row = 18
+
 test "the overview's map and walks show where everyone is and will be" (seed: Int) {
   at_each_move(seed, (game, seats) => {
     lines = overview(game, seats)
     expect lines[0].starts_with("== {clock(game.now)}, turn {game.now + 1} of 10 =")
 
-    cells = lines[1..6].join(" ").replace("-", "").replace("|", "")
+    cells = lines[map_row..map_row + map_height].join(" ").replace("-", "").replace("|", "")
     expect expected.unwrapped([cells])
       == Place.all
         .map(place => {
@@ -103,17 +110,17 @@ test "the overview's map and walks show where everyone is and will be" (seed: In
         })
         .join(" ")
 
-    for row in 0..9 {
+    for row in 0..=Friend.all.size {
       var wanted: Text = Friend.all.get(row)?.title else "Uncle Om"
       for scene in game.timetable.scenes[game.now..] {
-        place = if row < 8 { scene.friends[row] } else { scene.uncle }
+        place = if row < Friend.all.size { scene.friends[row] } else { scene.uncle }
         wanted.add(" {place.title}")
         if names_at(scene, place).size > 1 {
           wanted.add(if place == scene.uncle { "!" } else { "*" })
         }
       }
 
-      expect expected.unwrapped([lines[8 + row]]) == wanted
+      expect expected.unwrapped([lines[first_walk_row + row]]) == wanted
     }
   })
 }
@@ -164,7 +171,7 @@ test "the overview gives the supplies, the scores, and who is wet or out of reac
       wanted.push("Already approached this turn: {approached.sorted().join(" and ")}")
     }
 
-    expect expected.unwrapped(overview(game, seats)[18..]) == expected.unwrapped(wanted)
+    expect expected.unwrapped(overview(game, seats)[standings_row..]) == expected.unwrapped(wanted)
   })
 }
 

@@ -51,7 +51,8 @@ test "the ending shows every mark, the scores and the winners" (seed: Int) {
     verdict(seats, shirt.winners()),
     "Happy Holi!",
   ]
-  expect expected.unwrapped(lines[2..])
+  after_opening = lines[2..]  // This leaves out the banner, and his arrival at the Ghat.
+  expect expected.unwrapped(after_opening)
     == expected.unwrapped(expected.shirt_report(game.timetable.scenes, seats, shirt) + rest)
   expect lines.join("\n").contains(expected.picture(shirt).join("\n"))
 }

@@ -27,6 +27,11 @@ pub fn link_text(scenes: [Scene], link: Link) -> Text {
   "{link.friend.title} ({scenes[link.time].place_of(link.friend).title} {clock(link.time)})"
 }
 
+// Where the parts of a mark's printed line begin, as in "  top   pink   9  You > Asha …".
+pub const color_column = 8
+pub const points_column = 14
+pub const chain_column = 18
+
 pub fn mark(scenes: [Scene], seats: Seats, shirt: Shirt, mark: Mark) -> Text {
   player = mark.throw.player
   layer = if shirt.is_on_top(mark) { "top" } else { "under" }

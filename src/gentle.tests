@@ -21,7 +21,7 @@ test "it passes over a friend who is busy, or whose walk now misses him" {
   expect choose(relay_after([:sweets(:dev), :wait, :wait])) == :wait
 }
 
-test "two gentle computers throw as the ticket says on morning 12" {
+test "two gentle computers each take the first target open to them, through a whole morning" {
   var game = Game(setup.morning(12))
   while not game.is_over() {
     game.play(if game.turn is :pink { :wait } else { choose(game) })

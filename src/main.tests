@@ -1,6 +1,7 @@
 // These tests run the real main on a simulated machine.
 import server/scenarios { CommandResult, becomes_true, run_command, start_command }
 import ./keyboard { move_in_hint }
+import ./timetable { noon }
 
 fn with_tool(scene: fn()) { scenarios.run(main, autostart: false, scene) }
 
@@ -344,8 +345,9 @@ test "a match's last hint is for the win of the match, and previews that morning
   with_tool(() => {
     // Sam plays each hint, and so makes the moves that Meera would.
     process = start_command("--morning 228 --match --pink sharp --green sam")
-    for turn in 0..30 {
-      process.type_text(if turn is 10 | 20 { "\nhint\n" } else { "hint\n" })
+    for turn in 0..3 * noon {
+      if turn > 0 and turn % noon == 0 { process.type_text("\n") }  // This begins the next morning.
+      process.type_text("hint\n")
       expect becomes_true(1s, () => process.stdout().count("\nTry: ") == turn + 1)
       printed = process.stdout()
       process.type_text("{move_in_hint(lines_with(printed, ["Try: "])[turn])}\n")

@@ -1,7 +1,7 @@
 import random
 import ./commands
 import ./ending
-import ./expected
+import ./expected { chain_column, color_column, points_column }
 import ./keyboard { one_line }
 import ./people { Player }
 import ./rivals
@@ -95,7 +95,7 @@ fn printed_marks(lines: [Text]) -> List<Text> {
     if line.starts_with("  top ") or line.starts_with("  under ") {
       marks.push(line)
     } else if line.trim_start().starts_with("> ") {
-      marks[marks.size - 1].add(line[17..])
+      marks[marks.size - 1].add(" {line[chain_column..]}")
     }
   }
 
@@ -103,7 +103,9 @@ fn printed_marks(lines: [Text]) -> List<Text> {
 }
 
 // Leaves out the layers and points, which a later throw may change.
-fn printed_chains(lines: [Text]) -> List<Text> { printed_marks(lines).map(mark => "{mark[18..]}") }
+fn printed_chains(lines: [Text]) -> List<Text> {
+  printed_marks(lines).map(mark => "{mark[chain_column..]}")
+}
 
 test "the ending prints each previewed chain, whatever is thrown afterward" (
   morning: u8,
@@ -126,8 +128,9 @@ test "the ending prints each previewed chain, whatever is thrown afterward" (
 
 // Rewrites a printed top mark as `covering_warning` says that it may end up.
 fn covered(mark: Str) -> Text {
-  points = mark[14..16].trim().to_int() else panic("a mark has its points")
-  "  under {mark[8..14]}{"{points - 3}".pad_start(2)}{mark[16..]}"
+  points = mark[points_column..chain_column].trim().to_int() else panic("a mark has its points")
+  color = mark[color_column..points_column]
+  "  under {color}{"{points - 3}".pad_start(2)}  {mark[chain_column..]}"
 }
 
 test "a preview's layers and points hold on the terms that it prints" (seed: Int) {

@@ -3,6 +3,13 @@ import ./samples { relay_after, wait_until }
 import ./setup
 import ./timetable { Timetable, clock }
 
+// Says whether the morning has just one move to go, of the three in each turn.
+fn is_last_move(game: Game) -> Bool { game.history.size == 3 * noon - 1 }
+
+fn is_turn_of(game: Game, player: Player, time: Str) -> Bool {
+  game.turn == player and clock(game.now) == time
+}
+
 test "a rival finds the longest chain" {
   var game = relay_after([])
   wait_until(edit game, 1)
@@ -93,7 +100,7 @@ fn expected_choice(game: Game, moves: [Move]) -> Move? {
 
 test "only a wait before the first throw gives way, and to the best throw that marks" (seed: Int) {
   var rng = random.new(seed), game = samples.draw_game(edit rng, 0)
-  while game.history.size < 29 {
+  while not is_last_move(game) {
     expect choose(game, none) == expected_choice(game, legal_moves(game))
     game.play(if rng.below(2) == 0 { :wait } else { samples.draw_move(edit rng, game) })
   }
@@ -103,7 +110,7 @@ test "only a wait before the first throw gives way, and to the best throw that m
 
 test "a sharp computer may prefer sweets to a first throw that would mark" {
   var game = Game(setup.morning(722))
-  while clock(game.now) != "10:15" or game.turn != :blue { game.play(choose(game, none)) }
+  while not is_turn_of(game, :blue, "10:15") { game.play(choose(game, none)) }
   expect game.left(:blue, :powder) == 3 and scoring_throws(game).has(:throw(:esha))
   expect choose(game, none) == :sweets(:dev)
 }
@@ -133,7 +140,7 @@ fn check_last_move(game: Game, match_so_far: Match?) -> Bool {
 
 test "a match's very last move shares the win where waiting would lose by a point" {
   var match_so_far = Match(230), game = match_so_far.next_game()
-  while match_so_far.finished.size < 2 or game.history.size < 29 {
+  while match_so_far.finished.size < 2 or not is_last_move(game) {
     game.play(choose(game, copy match_so_far))
     if game.is_over() {
       match_so_far.record(game)
@@ -156,7 +163,7 @@ test "a white shirt isn't a shared win" {
   for morning in [841, 971] {
     // Blue wastes its powder, and then green throws at 11:30.
     var start = Game(setup.morning(morning))
-    while start.history.size < 25 {
+    while not is_turn_of(start, :green, "11:30") {
       misses =
         legal_moves(start).filter(move => move is :throw(_) and not is_marking_throw(start, move))
       start.play(if start.turn is :blue { misses.first() else :wait } else { :wait })
@@ -165,7 +172,7 @@ test "a white shirt isn't a shared win" {
     for friend in Friend.all {
       var game = copy start
       game.play(:throw(friend)) catch _ { continue }
-      while game.history.size < 29 { game.play(:wait) }
+      while not is_last_move(game) { game.play(:wait) }
       if can_score(game) { continue }
 
       // Blue is indifferent to green's points, and so would only take them away in order to win.
@@ -189,7 +196,7 @@ fn draw_late_game(edit rng: random.Rng) -> (Timetable, List<Move>) {
     timetable = setup.morning(rng.below(9999))
     var game = Game(timetable)
     wait_until(edit game, 5)
-    while game.history.size < 29 { game.play(samples.draw_move(edit rng, game)) }
+    while not is_last_move(game) { game.play(samples.draw_move(edit rng, game)) }
     if shirt_changing_moves(game).any(move => move is not :throw(_)) {
       return (timetable, game.history.map(played => played.move))
     }

@@ -179,7 +179,8 @@ test "someone who is done isn't asked again, and the morning plays out when all 
   expect lines.any(line => line.starts_with("Sam wins!"))
   tops = lines.filter(line => line.starts_with("  top "))
   expect tops.size == 3
-  expect tops.all(line => line.starts_with("  top   green") and line[18..].starts_with("Sam > "))
+  expect tops.all(line => line.starts_with("  top   green"))
+  expect tops.all(line => line[expected.chain_column..].starts_with("Sam > "))
 }
 
 test "a person who plays each hint doesn't sit out the morning" {
