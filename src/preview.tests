@@ -262,7 +262,7 @@ fn typed_preview(start: Game, seats: Seats, plan: [Move]) -> Text {
 }
 
 // Draws a game and a legal plan, checks the plan's preview, and returns that.
-fn check_drawn_plan(seed: Int) -> Text {
+fn check_drawn_preview(seed: Int) -> Text {
   var rng = random.new(seed)
   turns = rng.below(min(1 + rng.below(2 * noon), noon))  // Early turns have more at stake.
   start = samples.draw_game_in_turn(edit rng, turns)
@@ -276,12 +276,12 @@ fn check_drawn_plan(seed: Int) -> Text {
 }
 
 test "all of a plan's preview is what happens when it's played" (seed: Int) {
-  _ = check_drawn_plan(seed)
+  _ = check_drawn_preview(seed)
 }
 
 test "the drawn plans reach every part of a preview" {
   var previews = List<Text>()
-  for seed in 0..40 { previews.push(check_drawn_plan(seed)) }
+  for seed in 0..40 { previews.push(check_drawn_preview(seed)) }
   parts = [
     "new stops", "no other friend", "New marks", "no longer land", "changes nothing", "under",
   ]

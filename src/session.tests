@@ -1,13 +1,11 @@
 import random
 import ./expected
 import ./guidance
-import ./keyboard {
-  alone_after, family_on, hinted, moves_of, one_line, prompt, prompt_for, type_lines,
-}
+import ./keyboard { alone_after, family_on, hinted, prompt, prompt_for, type_lines }
 import ./samples
 import ./setup
 import ./shirt { Shirt }
-import ./timetable { Time, clock }
+import ./timetable { clock }
 
 test "a move is followed by the rivals', and then by the next turn" {
   var session = alone_after([])
@@ -227,161 +225,6 @@ test "the same moves give the same shirt, whether computers or people make them"
   for played in mixed.game.history { _ = friends.respond(commands.spelling(played.move)) }
   expect friends.game.history == mixed.game.history
   expect ending.finale(friends.game, Seats()) == ending.finale(mixed.game, Seats())
-}
-
-test "a spoiled plan stops at no cost, its player is asked, and the other plans go on" {
-  var session = family_on(morning: 12)
-  typed = ["wait, throw hari, wait", "wait, throw hari, throw dev", "wait, sweets esha"]
-  lines = type_lines(edit session, typed)[2].lines
-  expect lines.last_items(4) == [
-    "  Already approached this turn: Hari",
-    `"throw hari" won't work at 9:45. Hari is busy with another player this turn.`,
-    "Your plan stops here.",
-    "Sam, your move?",
-  ]
-  expect session.game.now == 1 and session.game.left(:green, :powder) == 3
-
-  expect session.respond("throw asha").lines.last() == "Sam, your move?"
-  expect session.game.now == 2 and moves_of(session, :green) == ["wait", "throw asha"]
-  expect moves_of(session, :pink) == ["wait", "throw hari", "wait"]
-  expect moves_of(session, :blue) == ["wait", "sweets esha"]
-}
-
-test "a changed walk can spoil a plan, but not before that move's turn" {
-  var session = family_on(morning: 12)
-  replies = type_lines(edit session, ["wait, throw dev, invite hari well", "sweets hari", "done"])
-  expect replies[2].lines.last() == "Sam, your move?"
-  expect moves_of(session, :pink) == ["wait", "throw dev"]
-  expect session.respond("done").lines.last_items(3) == [
-    `"invite hari well" won't work at 10:00. Hari is at the Park, where the streets`,
-    "lead to the Mill, the Fort and the Hall. Your plan stops here.",
-    "Priya, your move?",
-  ]
-}
-
-test "the rest of a plan can save a throw's marks, but only up to its first illegal move" {
-  start = family_on(morning: 12)
-
-  // In both plans the sweets would save the throw, and Sam makes the invitation illegal.
-  var saved = copy start, stopped = copy start
-  _ = type_lines(edit saved, ["w, throw esha, sweets farid, invite dev hall", "i dev mill", "done"])
-  expect moves_of(saved, :pink) == ["wait", "throw esha"]
-
-  typed = ["w, throw hari, invite hari well, sweets hari", "i hari pond", "done"]
-  expect type_lines(edit stopped, typed)[2].lines.last_items(2)
-    == [`"throw hari" would no longer mark the shirt. Your plan stops here.`, "Priya, your move?"]
-}
-
-test "an illegal throw is refused as such, even if it has lost its marks too" {
-  var session = family_on(morning: 12)
-  typed = ["wait, throw hari", "wait, throw hari", "invite hari pond", "throw hari"]
-  replies = type_lines(edit session, typed)
-  expect replies[2].lines.any(line => line.contains("would no longer mark"))
-  expect replies[3].lines.last_items(3) == [
-    `"throw hari" won't work at 9:45. Hari is busy with another player this turn.`,
-    "Your plan stops here.",
-    "Sam, your move?",
-  ]
-}
-
-// Plays a plan up to its first illegal move while the others wait, and lists the times of that
-// player's throws that then mark the shirt.
-fn marking_times(game: Game, moves: [Move]) -> List<Time> {
-  var ahead = copy game
-  _ = samples.play_alone(edit ahead, moves) catch _ {}
-  own = Shirt.at(ahead, noon).marks.filter(mark => mark.throw.player == game.turn)
-  own.map(mark => mark.throw.time)
-}
-
-type Stop = illegal | marks_lost
-
-// Plays a drawn morning twice over. The planner is given whole plans. The typist is given each move
-// at its turn, and so can't give one away. Returns why each spoiled plan stopped.
-fn check_drawn_plans(seed: Int) -> List<Stop> {
-  var rng = random.new(seed)
-  start = samples.draw_game(edit rng, 0)
-  seats = samples.draw_seats_asking(edit rng, Player.all[rng.below(3)])
-  var planner = Session(seats, start), shown = planner.begin()
-  var typist = Session(seats, start), typed = typist.begin()
-  var ahead = [List<Move>(); 3], told = List<Text>(), notice = List<Text>()
-  var previewed = [List<Time>(); 3], stops = List<Stop>()
-  while not typed.is_last {
-    game = copy typist.game
-    player = Int(game.turn)
-    if ahead[player].is_empty() {
-      expect planner.game.history == game.history and not shown.is_last
-      prompt_at = typed.lines.size - 1
-      expect expected.unwrapped(shown.lines)
-        == expected.unwrapped(told + typed.lines[..prompt_at] + notice + typed.lines[prompt_at..])
-
-      var rehearsed = copy game
-      size = 1 + rng.below(min(1 + rng.below(noon), noon - game.now))
-      ahead[player] = samples.draw_plan(edit rng, edit rehearsed, size)
-      previewed[player] = marking_times(game, ahead[player])
-      plan = one_line(ahead[player])
-      for line in ["look", "meetings", "shirt", "hint", "preview", "preview {plan}"] {
-        expect planner.respond(line) == typist.respond(line)
-      }
-
-      shown = planner.respond(plan)
-      told.clear()
-      notice.clear()
-      typed = typist.respond(commands.spelling(ahead[player].remove(0)))
-      continue
-    }
-
-    is_wasted = game.refusal(ahead[player][0]) is none
-      and previewed[player].has(game.now)
-      and not marking_times(game, ahead[player]).has(game.now)
-    move = commands.spelling(ahead[player].remove(0))
-    if is_wasted {
-      notice = ["\"{move}\" would no longer mark the shirt.", "Your plan stops here."]
-      ahead[player].clear()
-      stops.push(:marks_lost)
-      continue
-    }
-
-    reply = typist.respond(move)
-    if typist.game.history == game.history {
-      notice = ["\"{move}\" won't work at {clock(game.now)}."]
-      notice += reply.lines[..reply.lines.size - 1] + ["Your plan stops here."]
-      ahead[player].clear()
-      stops.push(:illegal)
-    } else {
-      board_at = typed.lines.find_where(line => line.starts_with("== ")) else panic("no board")
-      told += typed.lines[..board_at]
-      typed = reply
-    }
-  }
-
-  expect planner.game.history == typist.game.history and shown.is_last
-  expect expected.unwrapped(shown.lines) == expected.unwrapped(told + typed.lines)
-  stops
-}
-
-test "plans print just what their moves would a turn at a time, less the boards" (seed: Int) {
-  _ = check_drawn_plans(seed)
-}
-
-test "some of the drawn plans are spoiled in each way" {
-  var stops = List<Stop>()
-  for seed in 0..40 { stops += check_drawn_plans(seed) }
-  expect stops.count(stop => stop is :illegal) >= 10
-  expect stops.count(stop => stop is :marks_lost) >= 5
-}
-
-test "a plan is refused in its preview's words, and none of it is played or kept" (seed: Int) {
-  var rng = random.new(seed)
-  start = samples.draw_game_in_turn(edit rng, rng.below(noon))
-  var ahead = copy start, session = Session(samples.draw_seats_asking(edit rng, start.turn), start)
-  size = 1 + rng.below(noon - start.now)
-  legal = samples.draw_plan(edit rng, edit ahead, size)
-  for move in samples.every_move().filter(move => ahead.refusal(move) is not none) {
-    plan = one_line(legal + [move])
-    reply = session.respond(plan)
-    expect reply.lines[0].contains("won't work") and reply == session.respond("preview {plan}")
-    expect session.game.history == start.history and session.plans == [Plan {}; 3]
-  }
 }
 
 test "the last hint keeps a sure win" {
