@@ -1,11 +1,14 @@
+// The tests of plans are in plans.tests, and those of the help and hints in guidance.tests.
 import random
 import ./expected
 import ./guidance
-import ./keyboard { alone_after, family_on, hinted, prompt, prompt_for, type_lines }
+import ./keyboard { alone_after, family_on, prompt, prompt_for, type_lines }
 import ./samples
 import ./setup
 import ./shirt { Shirt }
 import ./timetable { clock }
+
+// ---- Taking turns
 
 test "a move is followed by the rivals', and then by the next turn" {
   var session = alone_after([])
@@ -31,73 +34,56 @@ test "the tenth turn is the last" {
   expect session.respond("wait").is_last
 }
 
-test "a hint names a move, and previews it" {
-  var session = alone_after([:wait, :wait, :wait])
-  lines = session.respond("hint").lines
-  expect lines[0] == "Try: throw asha" and lines.has("Score at noon: You 9 (+9), Meera 0, Kabir 0.")
+test "friends are asked in turn, and a refused move asks the same one again" {
+  var session = family_on(morning: 12)
+  expect session.begin().lines.last() == "Priya, your move?"
+  expect session.respond("throw hari").lines.last_items(2)
+    == ["  Already approached this turn: Hari", "Sam, your move?"]
+  expect session.respond("throw hari").lines
+    == ["Hari is busy with another player this turn.", "Sam, your move?"]
+  expect session.game.left(:green, :powder) == 3
+
+  lines = session.respond("preview throw asha, invite chitra hall").lines
+  expect lines[1] == "   9:30  Sam throws green on Asha at the Fort."
+  expect lines[2] == "   9:45  Sam invites Chitra down the street to the Hall."
+  expect lines.last_items(2)
+    == ["Score at noon: Priya 16 (+16), Sam 31 (+31), Jo 0.", "Sam, your move?"]
 }
 
-test "the last turn's hint doesn't tell you to save your supplies" {
-  var session = alone_after([])
-  samples.wait_until(edit session.game, 9)
-  expect session.respond("hint").lines == ["Try: wait.", prompt]
+test "someone who is done isn't asked again, and the morning plays out when all are" {
+  var session = family_on(morning: 12)
+  typed = ["throw hari", "throw green on asha", "done", "invite chitra hall", "done", "done"]
+  replies = type_lines(edit session, typed)
+  expect replies[..5].filter_map(reply => reply.lines.last()?.strip_suffix(", your move?"))
+    == ["Sam", "Jo", "Priya", "Sam", "Priya"]
+
+  lines = replies[5].lines
+  expect replies[5].is_last and lines.has("Final score: Priya 16, Sam 31, Jo 0.")
+  expect lines.any(line => line.starts_with("Sam wins!"))
+  tops = lines.filter(line => line.starts_with("  top "))
+  expect tops.size == 3
+  expect tops.all(line => line.starts_with("  top   green"))
+  expect tops.all(line => line[expected.chain_column..].starts_with("Sam > "))
 }
 
-test "a hint to wait speaks of later just when you'll have a turn and something to spend" (
-  seed: Int,
-) {
-  var rng = random.new(seed), game = samples.draw_game_in_turn(edit rng, rng.below(10))
-  seats = samples.draw_seats_asking(edit rng, game.turn)
-  while not game.is_over() {
-    var session = Session(seats, game)
-    advice = session.respond("hint").lines[0]
-    if advice.starts_with("Try: wait") {
-      spent = game.history.count(played => played.player == game.turn and played.move != :wait)
-      expect advice.contains("later") == (game.now < 9 and spent < 3 + 2 + 2)
-    }
+// ---- Seats
 
-    for _ in 0..3 {
-      if not game.is_over() { game.play(samples.draw_move(edit rng, game)) }
-    }
+test "the same moves give the same shirt, whether computers or people make them" (seed: Int) {
+  var rng = random.new(seed)
+  start = samples.draw_game(edit rng, 0)
+  var mixed = Session(samples.draw_seats(edit rng), start)
+  _ = mixed.begin()
+  while not mixed.game.is_over() {
+    _ = mixed.respond(commands.spelling(samples.draw_move(edit rng, mixed.game)))
   }
+
+  var friends = Session(Seats("a", "b", "c"), start)
+  for played in mixed.game.history { _ = friends.respond(commands.spelling(played.move)) }
+  expect friends.game.history == mixed.game.history
+  expect ending.finale(friends.game, Seats()) == ending.finale(mixed.game, Seats())
 }
 
-test "every line of a game fits in 80 columns" {
-  morning = each(1..=6)
-  seats = if each(false, true) { Seats("parvathi", "gauranga", "bhagwati") } else { Seats() }
-  var session = Session(seats, Game(setup.morning(morning)))
-  var lines = guidance.greeting(session.game, seats, "morning {morning}") + session.begin().lines
-  while not session.game.is_over() {
-    move = commands.spelling(rivals.choose(session.game, none))
-    for line in ["meetings", "hint", "preview", "shirt", move] {
-      lines += session.respond(line).lines
-    }
-  }
-
-  expect lines.filter(line => line.size > 80) == []
-}
-
-test "the shirt command shows a mark from the time that it lands" {
-  var session = alone_after([:throw(:asha)])
-  samples.wait_until(edit session.game, 6)
-  expect session.respond("shirt").lines[0] == "The shirt is spotless."
-  samples.wait_until(edit session.game, 7)
-  expect session.respond("shirt").lines[0] == "On the right shoulder:"
-}
-
-test "the shirt command shows the shirt as it is now" (seed: Int) {
-  var rng = random.new(seed), game = samples.draw_game(edit rng, 0)
-  seats = samples.draw_seats_asking(edit rng, game.turn)
-  while not game.is_over() {
-    // These are only the scenes that have happened, so no later mark can be expected.
-    scenes = game.timetable.scenes[..game.now + 1]
-    wanted = expected.shirt_report(scenes, seats, Shirt.at(game, game.now))
-    var session = Session(seats, game)
-    expect expected.unwrapped(session.respond("shirt").lines)
-      == expected.unwrapped(wanted + [prompt_for(seats, game.turn)])
-    for _ in 0..3 { game.play(samples.draw_move(edit rng, game)) }
-  }
-}
+// ---- What a reply prints
 
 // Makes a move, and tells it as it happens, with the embraces if it ends the turn.
 fn tell(edit game: Game, seats: Seats, move: Move) -> List<Text> {
@@ -139,6 +125,23 @@ test "each reply tells the moves and embraces not yet told, and what comes next"
   expect expected.unwrapped(reply.lines) == expected.unwrapped(wanted + ending.finale(game, seats))
 }
 
+test "every line of a game fits in 80 columns" {
+  morning = each(1..=6)
+  seats = if each(false, true) { Seats("parvathi", "gauranga", "bhagwati") } else { Seats() }
+  var session = Session(seats, Game(setup.morning(morning)))
+  var lines = guidance.greeting(session.game, seats, "morning {morning}") + session.begin().lines
+  while not session.game.is_over() {
+    move = commands.spelling(rivals.choose(session.game, none))
+    for line in ["meetings", "hint", "preview", "shirt", move] {
+      lines += session.respond(line).lines
+    }
+  }
+
+  expect lines.filter(line => line.size > 80) == []
+}
+
+// ---- Commands that take no turn
+
 test "each command that takes no turn gives its own page" {
   var session = alone_after([:wait, :wait, :wait])
   expect session.respond("look").lines == board.overview(session.game, Seats()) + [prompt]
@@ -149,99 +152,24 @@ test "each command that takes no turn gives its own page" {
     == ["Esha is too near Uncle Om, who would see you coming.", prompt]
 }
 
-test "friends are asked in turn, and a refused move asks the same one again" {
-  var session = family_on(morning: 12)
-  expect session.begin().lines.last() == "Priya, your move?"
-  expect session.respond("throw hari").lines.last_items(2)
-    == ["  Already approached this turn: Hari", "Sam, your move?"]
-  expect session.respond("throw hari").lines
-    == ["Hari is busy with another player this turn.", "Sam, your move?"]
-  expect session.game.left(:green, :powder) == 3
-
-  lines = session.respond("preview throw asha, invite chitra hall").lines
-  expect lines[1] == "   9:30  Sam throws green on Asha at the Fort."
-  expect lines[2] == "   9:45  Sam invites Chitra down the street to the Hall."
-  expect lines.last_items(2)
-    == ["Score at noon: Priya 16 (+16), Sam 31 (+31), Jo 0.", "Sam, your move?"]
+test "the shirt command shows a mark from the time that it lands" {
+  var session = alone_after([:throw(:asha)])
+  samples.wait_until(edit session.game, 6)
+  expect session.respond("shirt").lines[0] == "The shirt is spotless."
+  samples.wait_until(edit session.game, 7)
+  expect session.respond("shirt").lines[0] == "On the right shoulder:"
 }
 
-test "someone who is done isn't asked again, and the morning plays out when all are" {
-  var session = family_on(morning: 12)
-  typed = ["throw hari", "throw green on asha", "done", "invite chitra hall", "done", "done"]
-  replies = type_lines(edit session, typed)
-  expect replies[..5].filter_map(reply => reply.lines.last()?.strip_suffix(", your move?"))
-    == ["Sam", "Jo", "Priya", "Sam", "Priya"]
-
-  lines = replies[5].lines
-  expect replies[5].is_last and lines.has("Final score: Priya 16, Sam 31, Jo 0.")
-  expect lines.any(line => line.starts_with("Sam wins!"))
-  tops = lines.filter(line => line.starts_with("  top "))
-  expect tops.size == 3
-  expect tops.all(line => line.starts_with("  top   green"))
-  expect tops.all(line => line[expected.chain_column..].starts_with("Sam > "))
-}
-
-test "a person who plays each hint doesn't sit out the morning" {
-  var session = Session(Seats("sharp", blue: "jo"), Game(setup.morning(21))), last = session.begin()
-  expect session.game.history.map(played => played.move) == [:throw(:esha), :throw(:bilal)]
-  expect hinted(edit session) == "throw farid"
-  while not last.is_last {
-    line = hinted(edit session)
-    last = session.respond(line)
+test "the shirt command shows the shirt as it is now" (seed: Int) {
+  var rng = random.new(seed), game = samples.draw_game(edit rng, 0)
+  seats = samples.draw_seats_asking(edit rng, game.turn)
+  while not game.is_over() {
+    // These are only the scenes that have happened, so no later mark can be expected.
+    scenes = game.timetable.scenes[..game.now + 1]
+    wanted = expected.shirt_report(scenes, seats, Shirt.at(game, game.now))
+    var session = Session(seats, game)
+    expect expected.unwrapped(session.respond("shirt").lines)
+      == expected.unwrapped(wanted + [prompt_for(seats, game.turn)])
+    for _ in 0..3 { game.play(samples.draw_move(edit rng, game)) }
   }
-
-  expect last.lines.has("Final score: Tara 9, Meera 11, Jo 4.")
-}
-
-test "a person who plays each hint leaves the shirt that a sharp computer would" {
-  var session = Session(Seats(green: "sam"), Game(setup.morning(12))), last = session.begin()
-  yours = ["throw hari", "invite chitra hall", "done"]
-  while not last.is_last {
-    line: Text = if session.game.turn is :pink {
-      yours[session.game.now]
-    } else {
-      hinted(edit session)
-    }
-
-    last = session.respond(line)
-  }
-
-  expect last.lines.has("Final score: You 28, Sam 117, Kabir 111.")
-  var alone = Session(Seats(), Game(setup.morning(12)))
-  _ = type_lines(edit alone, yours)
-  expect Shirt.at(session.game, noon).marks == Shirt.at(alone.game, noon).marks
-}
-
-test "the same moves give the same shirt, whether computers or people make them" (seed: Int) {
-  var rng = random.new(seed)
-  start = samples.draw_game(edit rng, 0)
-  var mixed = Session(samples.draw_seats(edit rng), start)
-  _ = mixed.begin()
-  while not mixed.game.is_over() {
-    _ = mixed.respond(commands.spelling(samples.draw_move(edit rng, mixed.game)))
-  }
-
-  var friends = Session(Seats("a", "b", "c"), start)
-  for played in mixed.game.history { _ = friends.respond(commands.spelling(played.move)) }
-  expect friends.game.history == mixed.game.history
-  expect ending.finale(friends.game, Seats()) == ending.finale(mixed.game, Seats())
-}
-
-test "the last hint keeps a sure win" {
-  var session = family_on(morning: 3914)
-  turns = [
-    ["wait", "wait", "wait"],
-    ["throw esha", "wait", "wait"],
-    ["wait", "wait", "wait"],
-    ["sweets gita", "throw chitra", "throw farid"],
-    ["invite dev well", "invite gita park", "invite esha neem"],
-    ["invite gita hall", "throw asha", "throw dev"],
-    ["throw asha", "invite bilal park", "throw dev"],
-    ["throw asha", "throw bilal", "wait"],
-    ["wait", "wait", "wait"],
-  ]
-  for turn in turns { _ = type_lines(edit session, turn) }
-  _ = type_lines(edit session, ["wait", "wait"])
-  expect hinted(edit session) == "wait"
-  expect session.respond("wait").lines.has("Final score: Priya 44, Sam 53, Jo 58.")
 }
