@@ -10,6 +10,44 @@ fn is_turn_of(game: Game, player: Player, time: Str) -> Bool {
   game.turn == player and clock(game.now) == time
 }
 
+// Tries each throw in a real game, for the player whose turn it is.
+fn scoring_throws(game: Game) -> List<Move> {
+  Friend.all.map(friend => Move.throw(friend)).filter(move => {
+    var tried = copy game
+    tried.play(move) catch _ { return false }
+    tried.marks_until(noon).size > game.marks_until(noon).size
+  })
+}
+
+fn can_score(game: Game) -> Bool { not scoring_throws(game).is_empty() }
+
+// Returns the first of the moves that no other is worth more than.
+fn best_liked(game: Game, moves: [Move]) -> Move? {
+  moves.sorted_by(move => -worth(game, move)).first()
+}
+
+// The choice among these moves that a sharp player should make.
+fn expected_choice(game: Game, moves: [Move]) -> Move? {
+  liked = best_liked(game, moves)
+  is_first = game.throws_until(noon).all(throw => throw.player != game.turn)
+  throws = scoring_throws(game)
+  if liked == :wait and is_first and not throws.is_empty() {
+    best_liked(game, throws)
+  } else {
+    liked
+  }
+}
+
+// ---- Weighing a move
+
+test "a rival weighs every legal move" (seed: Int) {
+  var rng = random.new(seed), game = samples.draw_game(edit rng, 0)
+  while not game.is_over() {
+    expect legal_moves(game) == samples.every_move().filter(move => game.refusal(move) is none)
+    game.play(samples.draw_move(edit rng, game))
+  }
+}
+
 test "a rival finds the longest chain" {
   var game = relay_after([])
   wait_until(edit game, 1)
@@ -39,23 +77,18 @@ test "a rival spends nothing on a move that gains nothing" {
   expect choose(game, none) == :wait
 }
 
+test "the computer can play every seat to the end" {
+  var game = Game(setup.morning(each(1..=5)))
+  while not game.is_over() { game.play(choose(game, none)) }
+  expect game.history.size == 30 and not game.marks_until(noon).is_empty()
+}
+
 test "the computer doesn't sit out a morning whose chances come early" {
   // He has embraces until 11:45, but the last are with friends whom no late throw can reach.
   var game = Game(setup.morning(706))
   while not game.is_over() { game.play(choose(game, none)) }
   expect not game.marks_until(noon).is_empty()
 }
-
-// Tries each throw in a real game, for the player whose turn it is.
-fn scoring_throws(game: Game) -> List<Move> {
-  Friend.all.map(friend => Move.throw(friend)).filter(move => {
-    var tried = copy game
-    tried.play(move) catch _ { return false }
-    tried.marks_until(noon).size > game.marks_until(noon).size
-  })
-}
-
-fn can_score(game: Game) -> Bool { not scoring_throws(game).is_empty() }
 
 // Counts that player's later turns in which they can score, if everyone waits until then.
 fn later_turns_to_score(game: Game) -> Int {
@@ -81,22 +114,7 @@ test "the computer waits with powder that would score only if all of it can scor
   }
 }
 
-// Returns the first of the moves that no other is worth more than.
-fn best_liked(game: Game, moves: [Move]) -> Move? {
-  moves.sorted_by(move => -worth(game, move)).first()
-}
-
-// The choice among these moves that a sharp player should make.
-fn expected_choice(game: Game, moves: [Move]) -> Move? {
-  liked = best_liked(game, moves)
-  is_first = game.throws_until(noon).all(throw => throw.player != game.turn)
-  throws = scoring_throws(game)
-  if liked == :wait and is_first and not throws.is_empty() {
-    best_liked(game, throws)
-  } else {
-    liked
-  }
-}
+// ---- The first throw
 
 test "only a wait before the first throw gives way, and to the best throw that marks" (seed: Int) {
   var rng = random.new(seed), game = samples.draw_game(edit rng, 0)
@@ -114,6 +132,8 @@ test "a sharp computer may prefer sweets to a first throw that would mark" {
   expect game.left(:blue, :powder) == 3 and scoring_throws(game).has(:throw(:esha))
   expect choose(game, none) == :sweets(:dev)
 }
+
+// ---- The very last move
 
 // Ranks the end that the very last move gives its player: 2 for a win, 1 for a shared one, or 0.
 fn outcome(game: Game, match_so_far: Match?, move: Move) -> Int {
@@ -138,22 +158,9 @@ fn check_last_move(game: Game, match_so_far: Match?) -> Bool {
   wanted != expected_choice(game, moves)
 }
 
-test "a match's very last move shares the win where waiting would lose by a point" {
-  var match_so_far = Match(230), game = match_so_far.next_game()
-  while match_so_far.finished.size < 2 or not is_last_move(game) {
-    game.play(choose(game, copy match_so_far))
-    if game.is_over() {
-      match_so_far.record(game)
-      game = match_so_far.next_game()
-    }
-  }
-
-  expect game.turn == :green and choose(game, copy match_so_far) == :sweets(:farid)
-  expect outcome(game, copy match_so_far, :sweets(:farid)) == 1
-  game.play(:wait)
-  match_so_far.record(game)
-  expect match_so_far.winners() == [:pink]
-    and match_so_far.total(:pink) == match_so_far.total(:green) + 1
+fn shirt_changing_moves(game: Game) -> List<Move> {
+  marks = Shirt.at(game, noon).marks
+  legal_moves(game).filter(move => shirt_after(game, move).marks != marks)
 }
 
 test "a white shirt isn't a shared win" {
@@ -185,9 +192,22 @@ test "a white shirt isn't a shared win" {
   expect could_whiten > 0
 }
 
-fn shirt_changing_moves(game: Game) -> List<Move> {
-  marks = Shirt.at(game, noon).marks
-  legal_moves(game).filter(move => shirt_after(game, move).marks != marks)
+test "a match's very last move shares the win where waiting would lose by a point" {
+  var match_so_far = Match(230), game = match_so_far.next_game()
+  while match_so_far.finished.size < 2 or not is_last_move(game) {
+    game.play(choose(game, copy match_so_far))
+    if game.is_over() {
+      match_so_far.record(game)
+      game = match_so_far.next_game()
+    }
+  }
+
+  expect game.turn == :green and choose(game, copy match_so_far) == :sweets(:farid)
+  expect outcome(game, copy match_so_far, :sweets(:farid)) == 1
+  game.play(:wait)
+  match_so_far.record(game)
+  expect match_so_far.winners() == [:pink]
+    and match_so_far.total(:pink) == match_so_far.total(:green) + 1
 }
 
 // Draws walks and all but the last move, where changing a walk can still change the shirt.
@@ -234,18 +254,4 @@ test "playing to win changes the last move of some of the drawn matches" {
   }
 
   expect changed >= 3  // Even in a close match, the favorite move is usually a winning one.
-}
-
-test "the computer can play every seat to the end" {
-  var game = Game(setup.morning(each(1..=5)))
-  while not game.is_over() { game.play(choose(game, none)) }
-  expect game.history.size == 30 and not game.marks_until(noon).is_empty()
-}
-
-test "a rival weighs every legal move" (seed: Int) {
-  var rng = random.new(seed), game = samples.draw_game(edit rng, 0)
-  while not game.is_over() {
-    expect legal_moves(game) == samples.every_move().filter(move => game.refusal(move) is none)
-    game.play(samples.draw_move(edit rng, game))
-  }
 }
